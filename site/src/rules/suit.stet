@@ -1,0 +1,123 @@
+// The whole suit, and the rules about what may break. Other files can read a suit, but they can
+// change one only through the methods here.
+import ./pattern { Place, Spot, limit_of }
+import ./seam { Fastening, Seam }
+import ./thread { Thread }
+
+pub type Suit { pub readonly seams: List<Seam> }
+  claim @seams.size == Place.all.size
+  claim every place: Place { @seams[Int(place)].fastenings.size == place.count }
+
+  // Whatever breaks was past its own limit, and nothing else was further past.
+  claim every method { only_the_worst_broke(old self, self) }
+
+  // What's broken stays broken until it's mended.
+  claim every method except [sew] { nothing_healed(old self, self) }
+
+// The suit as the tailor delivered it.
+pub fn Suit.new() -> Suit {
+  Suit { seams: Place.all.map(place => sewn(place, place.delivered_in)) }
+}
+
+fn sewn(place: Place, thread: Thread) -> Seam {
+  Seam(thread, List.filled_by(place.count, at => limit_of(Spot { place, at }, thread)))
+}
+
+pub fn Suit.seam(self, place: Place) -> read Seam { @seams[Int(place)] }
+pub fn Suit.at(self, spot: Spot) -> Fastening { @seams[Int(spot.place)].fastenings[spot.at] }
+pub fn Suit.broken_count(self) -> Int { @seams.sum(seam => seam.broken_count()) }
+
+// Loads one seam afresh. However hard the pull, nothing breaks until `snap_worst` is called.
+pub fn Suit.bear(edit self, place: Place, pulls: [Size]) {
+  require pulls.size == place.count
+
+  @seams[Int(place)].bear(pulls)
+}
+
+// The stitch or button that's furthest past its own limit, if any is past it. A tie goes to the
+// first in the pattern.
+pub fn Suit.worst(self) -> Spot? {
+  claim if result is some(spot) { is_worst(self, spot) } else { is_none_past(self, 0) }
+
+  var worst: Spot? = none, furthest = 0
+  for index, place in Place.all {
+    invariant is_worst_so_far(self, worst, furthest, index, 0)
+
+    for at, fastening in @seam(place).fastenings {
+      invariant is_worst_so_far(self, worst, furthest, index, at)
+
+      if fastening.excess() > furthest {
+        worst = Spot { place, at }
+        furthest = fastening.excess()
+      }
+    }
+  }
+
+  worst
+}
+
+// Breaks the worst stitch or button, and no other, and says which it was.
+pub fn Suit.snap_worst(edit self) -> Spot? {
+  claim (result is none) == is_none_past(old self, 0)
+  claim if result is some(spot) { is_worst(old self, spot) and not @at(spot).is_holding() }
+  claim every spot: Spot {
+    if is_real(spot) and result != some(spot) { @at(spot).state == old @at(spot).state }
+  }
+
+  spot = try @worst()
+  @seams[Int(spot.place)].snap(spot.at)
+  spot
+}
+
+// Mends or replaces one stitch or button, and leaves the rest alone.
+pub fn Suit.sew(edit self, spot: Spot, thread: Thread) {
+  require spot.at < spot.place.count
+  claim @at(spot).is_holding() and @at(spot).thread == thread
+  claim every other: Spot {
+    if is_real(other) and other != spot { @at(other) == old @at(other) }
+  }
+
+  @seams[Int(spot.place)].sew(spot.at, thread, limit_of(spot, thread))
+}
+
+spec fn is_real(spot: Spot) -> Bool { spot.at < spot.place.count }
+
+spec fn is_none_past(suit: Suit, margin: Int) -> Bool {
+  every spot: Spot {
+    if is_real(spot) { suit.at(spot).load <= suit.at(spot).limit + margin }
+  }
+}
+
+spec fn is_worst(suit: Suit, spot: Spot) -> Bool {
+  is_real(spot)
+    and suit.at(spot).state == :holding
+    and suit.at(spot).load > suit.at(spot).limit
+    and is_none_past(suit, suit.at(spot).load - suit.at(spot).limit)
+}
+
+// Whether `worst` is right for the spots that come before number `at` of seam number `index`.
+spec fn is_worst_so_far(suit: Suit, worst: Spot?, furthest: Int, index: Int, at: Int) -> Bool {
+  is_measured = match worst {
+    some(spot) => is_real(spot) and furthest > 0 and furthest == suit.at(spot).excess()
+    none => furthest == 0
+  }
+
+  is_measured and every spot: Spot {
+    is_seen = Int(spot.place) < index or (Int(spot.place) == index and spot.at < at)
+    if is_real(spot) and is_seen { suit.at(spot).excess() <= furthest }
+  }
+}
+
+spec fn only_the_worst_broke(was: Suit, now: Suit) -> Bool {
+  every spot: Spot {
+    if is_real(spot) and was.at(spot).state == :holding and now.at(spot).state == :broken {
+      is_worst(was, spot)
+    }
+  }
+}
+
+spec fn nothing_healed(was: Suit, now: Suit) -> Bool {
+  every spot: Spot {
+    if is_real(spot) and was.at(spot).state == :broken { now.at(spot).state == :broken }
+  }
+}
