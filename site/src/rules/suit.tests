@@ -46,5 +46,5 @@ test "a broken stitch stays broken when the pull is gone, until it's sewn" {
   suit.bear(:seat, List.filled(Place.seat.count, 0))
   expect suit.at(seat_stitch).state == :broken
   suit.sew(seat_stitch, :elastic)
-  expect suit.at(seat_stitch) == Fastening { thread: :elastic, limit: 780 }
+  expect suit.at(seat_stitch) == Fastening { thread: :elastic, limit: 904 }
 }

@@ -3,10 +3,13 @@
 
 // A stitch takes no load until the seam has stretched by its `slack`. From there it takes
 // `stiffness` grams for each hundred of stretch, and an average one can bear `strength` grams.
-pub table Thread | label: Str | slack: Size | stiffness: Size | strength: Size {
-  loose          | "Loose"    | 400         | 150             | 600
-  tight          | "Tight"    | 0           | 200             | 1440
-  elastic        | "Elastic"  | 0           | 60              | 750
+// `tug` is how much a suit sewn with it would tighten round any one seam, and `patience` is how
+// many seconds it lasts when it's only just past its limit.
+pub table Thread | label: Str | slack: Size | stiffness: Size | strength: Size | tug: F64
+    | patience: F64 {
+  loose   | "Loose"   | 400 | 150 | 540  | -0.2 | 0.8
+  tight   | "Tight"   | 0   | 200 | 1760 | 0.0  | 0.15
+  elastic | "Elastic" | 0   | 60  | 870  | 0.25 | 0.4
 }
 
 // The load that a stitch of this thread takes from the cloth, before any neighbor hands it more.

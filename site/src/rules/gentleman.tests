@@ -1,0 +1,85 @@
+import ./thread { Thread }
+
+data Snap { spot: Spot, seconds: F64 }
+
+// Eases him into a pose over a second, holds it for three more, and lists what snapped.
+fn bend(edit man: Gentleman, aim: Pose) -> List<Snap> {
+  var snaps = List<Snap>()
+  for tick in 0..480 {
+    seconds = F64(tick) * tick_seconds
+    if man.tick(aim * min(seconds, 1.0)) is some(spot) { snaps.push(Snap { spot, seconds }) }
+  }
+
+  snaps
+}
+
+fn places_torn(take man: Gentleman, aim: Pose) -> List<Place> {
+  _ = bend(edit man, aim)
+  Place.all.filter(place => man.suit.seam(place).broken_count() > 0)
+}
+
+fn sewn_all_over(thread: Thread) -> Gentleman {
+  var man = Gentleman {}
+  for place in Place.all { man.suit.sew_seam(place, thread) }
+  man
+}
+
+test "at ease, or in a polite nod, the suit holds whatever it's sewn with" {
+  man = sewn_all_over(each(Thread.loose, Thread.tight, Thread.elastic))
+  expect places_torn(man, each(Pose {}, Pose { bow: 0.35 })) == []
+}
+
+test "each pose tears the seams that it stretches" {
+  expect places_torn(Gentleman {}, Pose { bow: 0.8 }) == [:seat]
+  expect places_torn(Gentleman {}, Pose { bow: 1.0 }) == [:back, :seat]
+  expect places_torn(Gentleman {}, Pose { bow: -1.0 }) == [:waistcoat]
+  expect places_torn(Gentleman {}, Pose { reach: 1.0 }) == [:sleeve]
+  expect places_torn(Gentleman {}, Pose { squat: 1.0 }) == [:seat, :leg]
+}
+
+test "loose stitches tick along, each beside the last, and stop partway" {
+  var man = Gentleman {}
+  snaps = bend(edit man, Pose { bow: 0.65 })
+  expect snaps.map(snap => snap.spot.at) == [5, 4, 6, 7, 3]
+  for i in 1..snaps.size { expect snaps[i].seconds - snaps[i - 1].seconds > 0.3 }
+}
+
+test "tight stitches race to the end of the seam" {
+  var man = sewn_all_over(:tight)
+  snaps = bend(edit man, Pose { bow: 0.85 }).filter(snap => snap.spot.place == :seat)
+  expect snaps.size == 12 and snaps[11].seconds - snaps[0].seconds < 0.6
+}
+
+test "elastic saves the seat, and then the back gives" {
+  var man = Gentleman {}
+  man.suit.sew_seam(:seat, :elastic)
+  expect places_torn(man, Pose { bow: 1.0 }) == [:back]
+}
+
+test "loose thread elsewhere eases a seam, and elastic tightens it" {
+  stretch_with =
+    Thread.all.map(thread => cloth.stretches(sewn_all_over(thread).suit, :seat, Pose {})[5])
+  expect stretch_with == [238, 298, 372]
+}
+
+type Tenths = Int where 0 <= it <= 10
+
+test "in any series of poses, a tick breaks the worst one or nothing, and heals nothing" (
+  thread: Thread,
+  aims: [(Tenths, Tenths, Tenths); 2],
+) {
+  var man = sewn_all_over(thread)
+  for (bow, squat, reach) in aims {
+    aim = Pose { bow: F64(bow - 5) / 5.0, squat: F64(squat) / 10.0, reach: F64(reach) / 10.0 }
+    for _ in 0..60 {
+      var before = copy man.suit
+      snapped = man.tick(aim)
+      cloth.pull(edit before, man.pose)
+      expect man.suit.broken_count()
+        == before.broken_count() + (if snapped is none { 0 } else { 1 })
+      spot = snapped else continue
+      furthest = before.seams.flat_map(seam => seam.fastenings.map(it => it.excess())).max()
+      expect before.at(spot).excess() == furthest
+    }
+  }
+}
