@@ -33,9 +33,8 @@ fn Strain.at(self, along: F64) -> F64 {
 pub fn stretches(suit: Suit, place: Place, pose: Pose) -> List<Size> {
   scale = 1000.0 * tightness(suit, place) * relief(suit, place)
   here = strains(place, pose)
-  List.filled_by(place.count, at => {
-    along = (F64(at) + 0.5) / F64(place.count)
-    (here.sum(strain => strain.at(along)) * scale).round().to_int_clamped(0, 10_000)
+  place.spots().map(spot => {
+    (here.sum(strain => strain.at(spot.along())) * scale).round().to_int_clamped(0, 10_000)
   })
 }
 

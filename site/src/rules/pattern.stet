@@ -15,6 +15,12 @@ pub table Place | label: Str    | count: Size | delivered_in: Thread | hides: Un
 // One stitch or button, counted from the top of its seam.
 pub data Spot { place: Place, at: Size }
 
+// How far down its seam it is, from 0 to 1.
+pub fn Spot.along(self) -> F64 { (F64(@at) + 0.5) / F64(@place.count) }
+
+pub fn Place.spots(self) -> List<Spot> { List.filled_by(@count, at => Spot { place: self, at }) }
+pub fn all_spots() -> List<Spot> { Place.all.flat_map(place => place.spots()) }
+
 pub fn Place.has_buttons(self) -> Bool { self == :waistcoat }
 
 // Such as "1 button" or "3 stitches".
