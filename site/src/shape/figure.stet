@@ -19,15 +19,15 @@ pub data Figure { trunk: Limb, leg: Limb, far_leg: Limb, arm: Limb, far_arm: Lim
 pub fn Figure.new(pose: Pose, swell: F64 = 0.0) -> Figure {
   leg = leg_from(xy(0.0, -26.0), pose)
   trunk = trunk_from(leg.tip() + xy(-8.0, 0.0), pose, swell)
-  stoop = trunk.tip_angle() * (0.25 + 0.55 * pose.reach)
+  stoop = trunk.tip_angle() * (0.62 + 0.18 * pose.reach)
   lift = pose.reach * degrees
   Figure {
     trunk,
     leg,
     far_leg: leg_from(xy(42.0, -34.0), pose),
     arm: arm_from(
-      trunk.at(xy(0.0, 200.0)),
-      stoop + 192.0 * degrees + 128.0 * lift,
+      trunk.at(xy(-8.0, 198.0)),
+      stoop + 190.0 * degrees + 126.0 * lift,
       -42.0 * degrees + 56.0 * lift,
     ),
     far_arm: arm_from(
@@ -68,7 +68,7 @@ fn arm_from(shoulder: Vector, angle: F64, elbow: F64) -> Limb {
 pub fn Figure.head_angle(self) -> F64 { @trunk.tip_angle() * 0.68 }
 
 pub fn Figure.head(self) -> Vector {
-  @trunk.at(xy(14.0, trunk_length)) + heading(@head_angle()) * 42.0
+  @trunk.at(xy(14.0, trunk_length)) + heading(@head_angle()) * 48.0
 }
 
 pub fn Figure.hand(self) -> Vector { @arm.at(xy(0.0, arm_length + 22.0)) }

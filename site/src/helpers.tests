@@ -1,0 +1,26 @@
+// What the page tests share.
+import test_tabs { BrowserTab, css, open_tab, wait }
+import ./shape/camera { Camera }
+import ./shape/vector { Vector }
+
+pub const canvas = css("#gentleman")
+
+// The show runs the same at any frame rate, and a low one keeps the tests quick.
+pub fn open_show() -> BrowserTab {
+  tab = open_tab("/")
+  tab.set_frame_rate(5)
+  wait(500ms)
+  tab
+}
+
+pub fn pixel_of(tab: BrowserTab, point: Vector) -> Vector {
+  box = tab.bounding_box(canvas)
+  Camera { width: box.width, height: box.height }.to_pixel(point)
+}
+
+// The color that's painted at a point of the stage, as in "#f6c5a0", or "" if there's only scenery.
+pub fn color_at(tab: BrowserTab, point: Vector) -> Text {
+  pixel = pixel_of(tab, point)
+  color = tab.color_at(canvas, pixel.x, pixel.y)
+  if color.a == 0 { "" } else { "#{color.r.hex(2)}{color.g.hex(2)}{color.b.hex(2)}" }
+}

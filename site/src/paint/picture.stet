@@ -1,0 +1,37 @@
+// One frame of the show, painted from back to front.
+import browser
+import ../shape/camera { Camera }
+import ../shape/figure { Figure }
+import ../shape/vector { xy }
+import ./body
+import ./brush { Pen, oval }
+import ./head
+
+// Wipes a canvas, gives it the screen's sharpness, and has its pen draw in the stage's units.
+pub fn fresh_pen(canvas: HTMLCanvasElement, camera: Camera) -> Pen? {
+  sharpness = min(window.device_pixel_ratio, 2.0)
+  width = (camera.width * sharpness).round().to_int_clamped(1, 8192)
+  height = (camera.height * sharpness).round().to_int_clamped(1, 8192)
+  if canvas.width != width { canvas.width = width }
+  if canvas.height != height { canvas.height = height }
+
+  pen = try canvas.get_context("2d")
+  pen.reset_transform()
+  pen.clear_rect(0, 0, width, height)
+  pen.scale(camera.zoom() * sharpness, camera.zoom() * sharpness)
+  pen.translate(-camera.top_left().x, -camera.top_left().y)
+  pen.line_cap = :round
+  pen.line_join = :round
+  pen
+}
+
+pub fn draw_gentleman(pen: Pen, figure: Figure) {
+  oval(pen, xy(20.0 + figure.head().x * 0.2, -4.0), 135.0, 17.0, "rgb(40 16 8 / 0.3)")
+  body.draw_far_side(pen, figure)
+  body.draw_seat(pen, figure)
+  body.draw_near_leg(pen, figure.leg)
+  body.draw_waistcoat(pen, figure.trunk)
+  body.draw_jacket(pen, figure.trunk)
+  head.draw_head(pen, figure)
+  body.draw_near_arm(pen, figure.arm)
+}
