@@ -1,5 +1,6 @@
 // What the page tests share.
 import test_tabs { BrowserTab, css, open_tab, wait }
+import ./rules/pose { Pose }
 import ./shape/camera { Camera }
 import ./shape/vector { Vector }
 
@@ -23,4 +24,13 @@ pub fn color_at(tab: BrowserTab, point: Vector) -> Text {
   pixel = pixel_of(tab, point)
   color = tab.color_at(canvas, pixel.x, pixel.y)
   if color.a == 0 { "" } else { "#{color.r.hex(2)}{color.g.hex(2)}{color.b.hex(2)}" }
+}
+
+// Sets the sliders, and holds the pose for a time.
+pub fn strike(tab: BrowserTab, pose: Pose, time: Duration) {
+  for (label, amount) in [("Bow", pose.bow), ("Squat", pose.squat), ("Stretch", pose.reach)] {
+    tab.type(label, (amount * 100.0).to_fixed(0))
+  }
+
+  wait(time)
 }

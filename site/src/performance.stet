@@ -1,8 +1,9 @@
 // The state of the show, and everything that the player can do to it.
-import ./rules/gentleman { Gentleman, tick_seconds }
+import ./rules/gentleman { tick_seconds }
 import ./rules/pose { Pose }
+import ./show/show { Show }
 
-pub var man = Gentleman {}
+pub var now = Show {}
 
 // The pose that he's trying to take.
 pub var aim = Pose {}
@@ -16,6 +17,6 @@ pub fn advance(seconds: F64) {
   @spare_seconds += seconds
   while @spare_seconds >= tick_seconds {
     @spare_seconds -= tick_seconds
-    _ = @man.tick(@aim)
+    @now.tick(@aim)
   }
 }

@@ -4,7 +4,6 @@ import ./paint/picture
 import ./paint/theater
 import ./performance
 import ./shape/camera { Camera }
-import ./shape/figure { Figure }
 
 var camera = Camera {}
 
@@ -24,7 +23,7 @@ fn animate(canvas: HTMLCanvasElement) {
     performance.advance(min(now - last_frame, 250.0) / 1000.0)
     last_frame = now
     pen = picture.fresh_pen(canvas, @camera) else return
-    picture.draw_gentleman(pen, Figure(performance.man.pose))
+    picture.draw_gentleman(pen, performance.now)
   }
 }
 

@@ -1,11 +1,15 @@
 // One frame of the show, painted from back to front.
 import browser
+import ../rules/pattern { Place }
 import ../shape/camera { Camera }
 import ../shape/figure { Figure }
 import ../shape/vector { xy }
+import ../show/show { Show }
 import ./body
 import ./brush { Pen, oval }
 import ./head
+import ./seams
+import ./shown_seam { ShownSeam }
 
 // Wipes a canvas, gives it the screen's sharpness, and has its pen draw in the stage's units.
 pub fn fresh_pen(canvas: HTMLCanvasElement, camera: Camera) -> Pen? {
@@ -25,13 +29,25 @@ pub fn fresh_pen(canvas: HTMLCanvasElement, camera: Camera) -> Pen? {
   pen
 }
 
-pub fn draw_gentleman(pen: Pen, figure: Figure) {
+pub fn draw_gentleman(pen: Pen, show: Show) {
+  figure = show.figure()
   oval(pen, xy(20.0 + figure.head().x * 0.2, -4.0), 135.0, 17.0, "rgb(40 16 8 / 0.3)")
   body.draw_far_side(pen, figure)
   body.draw_seat(pen, figure)
   body.draw_near_leg(pen, figure.leg)
+  draw_seam(pen, show, figure, :leg)
+  draw_seam(pen, show, figure, :seat)
   body.draw_waistcoat(pen, figure.trunk)
+  draw_seam(pen, show, figure, :waistcoat)
   body.draw_jacket(pen, figure.trunk)
+  draw_seam(pen, show, figure, :back)
   head.draw_head(pen, figure)
   body.draw_near_arm(pen, figure.arm)
+  draw_seam(pen, show, figure, :sleeve)
+}
+
+fn draw_seam(pen: Pen, show: Show, figure: Figure, place: Place) {
+  seam = show.man.suit.seam(place)
+  widths = show.gaps.along(place)
+  seams.draw_seam(pen, ShownSeam { figure, place, seam, widths, seconds: show.seconds })
 }

@@ -29,13 +29,16 @@ fn Strain.at(self, along: F64) -> F64 {
   @amount * (0.5 + 0.5 * (-distance * distance).exp())
 }
 
-// How far the cloth is stretched at each stitch of a seam, in thousandths.
+// How far a pose would stretch a whole seam at each of its stitches, where 1 is about its utmost.
+pub fn demands(place: Place, pose: Pose) -> List<F64> {
+  here = strains(place, pose)
+  place.spots().map(spot => here.sum(strain => strain.at(spot.along())))
+}
+
+// How far the cloth of this suit is really stretched at each stitch, in thousandths.
 pub fn stretches(suit: Suit, place: Place, pose: Pose) -> List<Size> {
   scale = 1000.0 * tightness(suit, place) * relief(suit, place)
-  here = strains(place, pose)
-  place.spots().map(spot => {
-    (here.sum(strain => strain.at(spot.along())) * scale).round().to_int_clamped(0, 10_000)
-  })
+  demands(place, pose).map(demand => (demand * scale).round().to_int_clamped(0, 10_000))
 }
 
 // The seams all share one suit's worth of cloth. So elastic in the others tightens it round this

@@ -46,6 +46,6 @@ pub fn Gentleman.tick(edit self, aim: Pose) -> Spot? {
 // The further a stitch is past its limit, the sooner it goes.
 fn seconds_to_snap(fastening: Fastening, place: Place) -> F64 {
   quickest = if place.has_buttons() { quickest_button_seconds } else { quickest_stitch_seconds }
-  overload = F64(fastening.excess()) / F64(fastening.limit)
+  overload = fastening.strain() - 1.0
   max(fastening.thread.patience / (1.0 + 5.0 * overload), quickest)
 }

@@ -11,6 +11,9 @@ pub fn Fastening.is_holding(self) -> Bool { @state == :holding }
 // How far it is past its own limit. This is negative while it has strength to spare.
 pub fn Fastening.excess(self) -> Int { @load - @limit }
 
+// Its load as a share of its limit, so that 1 is all that it can bear.
+pub fn Fastening.strain(self) -> F64 { F64(@load) / F64(@limit) }
+
 pub type Seam { pub readonly fastenings: List<Fastening> }
   // What's broken carries nothing.
   claim every fastening in @fastenings { fastening.is_holding() or fastening.load == 0 }
@@ -21,6 +24,12 @@ pub fn Seam.new(thread: Thread, limits: [Size]) -> Seam {
 
 pub fn Seam.size(self) -> Size { @fastenings.size }
 pub fn Seam.broken_count(self) -> Size { @fastenings.count(it => not it.is_holding()) }
+
+// How many steps it is from `at` to the nearest fastening that holds, up the seam and down it. The
+// cloth holds just past each end.
+pub fn Seam.steps_to_holders(self, at: Size) -> (Int, Int) {
+  (at - (holder_before(@fastenings, at) else -1), (holder_after(@fastenings, at) else @size()) - at)
+}
 
 // Loads the seam afresh, with the cloth's pull at each fastening. The pull at a broken one goes to
 // its neighbors.

@@ -87,7 +87,7 @@ fn course(place: Place) -> [Vector; 4] {
     :back => [xy(-42.0, 228.0), xy(-66.0, 190.0), xy(-79.0, 146.0), xy(-83.0, 100.0)]
     :sleeve => [xy(0.0, -6.0), xy(0.0, 36.0), xy(0.0, 78.0), xy(0.0, 120.0)]
     :waistcoat => [xy(76.0, 196.0), xy(100.0, 148.0), xy(109.0, 96.0), xy(102.0, 44.0)]
-    :seat => [xy(-82.0, 76.0), xy(-94.0, 28.0), xy(-82.0, -18.0), xy(-44.0, -46.0)]
+    :seat => [xy(-80.0, 78.0), xy(-88.0, 28.0), xy(-77.0, -16.0), xy(-46.0, -48.0)]
     :leg => [xy(0.0, 208.0), xy(0.0, 166.0), xy(0.0, 124.0), xy(0.0, 82.0)]
   }
 }

@@ -1,0 +1,65 @@
+import test_tabs { BrowserTab, wait }
+import ./helpers { color_at, open_show, strike }
+import ./rules/pattern { Place }
+import ./rules/pose { Pose }
+import ./shape/figure { Figure }
+import ./shape/vector { xy }
+
+with test_tabs
+
+const shorts_white = "#fffaf0"
+const polka_red = "#e0303c"
+const stuffing_white = "#f4f1e4"
+const shirt_blue = "#d5e6f5"
+const skin = "#f6c5a0"
+
+// The colors down the middle of a seam, and on either side of it.
+fn colors_along(tab: BrowserTab, pose: Pose, place: Place) -> List<Text> {
+  figure = Figure(pose)
+  List.filled_by(
+    21,
+    i => color_at(tab, figure.on_seam(place, 0.2 + F64(i) * 0.03, F64(i % 3 - 1) * 6.0)),
+  )
+}
+
+fn is_like_skin(color: Str) -> Bool {
+  [1, 3, 5].all(
+    at => (
+      (color[at..at + 2].parse_digits(16) else 0) - (skin[at..at + 2].parse_digits(16) else 0)
+    ).abs() < 14
+  )
+}
+
+test "a rip in the seat shows polka dots, and they still show when he stands up" {
+  tab = open_show()
+  expect not colors_along(tab, Pose {}, :seat).has(shorts_white)
+  strike(tab, Pose { bow: 1.0 }, 3s)
+  strike(tab, Pose {}, 2s)
+  colors = colors_along(tab, Pose {}, :seat)
+  expect colors.has(shorts_white) and colors.has(polka_red)
+}
+
+test "with every seam gone, there's only stuffing, shirt and shorts to be seen" {
+  set_time_limit(2m)
+  tab = open_show()
+  strike(tab, Pose { bow: 1.0, squat: 1.0, reach: 1.0 }, 4s)
+  strike(tab, Pose { bow: -1.0, reach: 1.0 }, 3s)
+  for pose in [Pose {}, Pose { bow: 1.0, reach: 1.0 }, Pose { bow: -1.0, squat: 1.0 }] {
+    strike(tab, pose, 2s)
+    for place in Place.all {
+      colors = colors_along(tab, pose, place)
+      expect not colors.has("") and not colors.any(is_like_skin)
+      if pose == Pose {} { expect colors.has(expected_behind(place)) }
+    }
+  }
+
+  // His face shows that the test would know skin if it saw any.
+  strike(tab, Pose {}, 2s)
+  expect is_like_skin(color_at(tab, Figure(Pose {}).head() + xy(10.0, 46.0)))
+}
+
+table expected_behind(place: Place) -> Str {
+  :seat or :leg    => polka_red
+  :back or :sleeve => stuffing_white
+  :waistcoat       => shirt_blue
+}
