@@ -24,6 +24,9 @@ main {
 
 .stage { grid-area: stage; position: relative; overflow: hidden; border-radius: var(--radius) }
 .stage canvas { position: absolute; inset: 0; width: 100%; height: 100%; max-width: none }
+#gentleman { touch-action: none; user-select: none; -webkit-user-select: none }
+#gentleman.can-grab { cursor: grab }
+#gentleman.grabbing { cursor: grabbing }
 
 .posing, aside { background: var(--paper); border-radius: var(--radius) }
 .posing { grid-area: posing; display: grid; gap: 8px; padding: 10px 16px }

@@ -34,3 +34,13 @@ pub fn strike(tab: BrowserTab, pose: Pose, time: Duration) {
 
   wait(time)
 }
+
+pub fn point_at(tab: BrowserTab, point: Vector) {
+  pixel = pixel_of(tab, point)
+  tab.point_at(canvas, pixel.x, pixel.y)
+}
+
+// What the Bow, Squat and Stretch sliders say.
+pub fn sliders(tab: BrowserTab) -> List<Text> {
+  ["Bow", "Squat", "Stretch"].map(label => tab.value(label))
+}

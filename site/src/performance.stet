@@ -1,17 +1,50 @@
-// The state of the show, and everything that the player can do to it.
+// The state of the show, and the ways in which the player can pose him.
 import ./rules/gentleman { tick_seconds }
 import ./rules/pose { Pose }
+import ./shape/vector { Vector }
+import ./show/grip { Grip, Handle, handle_at }
 import ./show/show { Show }
 
 pub var now = Show {}
 
-// The pose that he's trying to take.
-pub var aim = Pose {}
+// The pose that he returns to when nobody is pulling him.
+pub var held = Pose {}
+
+// The pointers that have hold of him, by their ids.
+pub var grips = Map<Int, Grip>()
+
+// The handles that the player hasn't found yet.
+pub var untried: List<Handle> = Handle.all
 
 // Time that has passed, but isn't yet enough for a tick.
 var spare_seconds = 0.0
 
-pub fn hold(pose: Pose) { @aim = pose.limited() }
+// The pose that he's trying to take.
+pub live aim = pulled(@held, @grips)
+
+fn pulled(pose: Pose, grips_now: Map<Int, Grip>) -> Pose {
+  var result = pose
+  for _, grip in grips_now { result = grip.pull(result) }
+  result
+}
+
+pub fn hold(pose: Pose) { @held = pose.limited() }
+
+pub fn grab(pointer: Int, point: Vector) {
+  handle = handle_at(@now.figure(), point) else return
+  if @grips.any((_, grip) => grip.handle == handle) { return }
+  @grips[pointer] = Grip { handle, from: @now.man.pose, start: point, end: point }
+}
+
+pub fn drag(pointer: Int, point: Vector) {
+  if edit @grips.get(pointer) is some(grip) {
+    grip.end = point
+    if grip.start.distance_to(point) > 30.0 { @untried.retain(handle => handle != grip.handle) }
+  }
+}
+
+pub fn let_go(pointer: Int) { @grips.swap_remove(pointer) }
+pub fn let_go_of_everything() { @grips = Map() }
 
 pub fn advance(seconds: F64) {
   @spare_seconds += seconds

@@ -11,17 +11,17 @@ pub view Posing() {
         label="Bow"
         least={-100}
         amount={@aim.bow}
-        on.slide={performance.hold(Pose { ..@aim, bow: value })}
+        on.slide={performance.hold(Pose { ..performance.held, bow: value })}
       />
       <Slider
         label="Squat"
         amount={@aim.squat}
-        on.slide={performance.hold(Pose { ..@aim, squat: value })}
+        on.slide={performance.hold(Pose { ..performance.held, squat: value })}
       />
       <Slider
         label="Stretch"
         amount={@aim.reach}
-        on.slide={performance.hold(Pose { ..@aim, reach: value })}
+        on.slide={performance.hold(Pose { ..performance.held, reach: value })}
       />
       <button type="button" on.click={performance.hold(at_ease)}>"At ease"</button>
     </div>

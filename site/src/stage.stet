@@ -1,11 +1,17 @@
-// The canvas, and the loop that keeps it painted.
+// The canvas, the loop that keeps it painted, and the pointers on it.
 import browser
+import ./paint/brush { Pen }
+import ./paint/hints
 import ./paint/picture
 import ./paint/theater
 import ./performance
+import ./rules/pose { at_ease }
 import ./shape/camera { Camera }
+import ./shape/vector { Vector, xy }
+import ./show/grip { handle_at }
 
 var camera = Camera {}
+var is_over_him = false
 
 fn keep_scenery_painted(canvas: HTMLCanvasElement) {
   ResizeObserver(_ => {
@@ -23,7 +29,36 @@ fn animate(canvas: HTMLCanvasElement) {
     performance.advance(min(now - last_frame, 250.0) / 1000.0)
     last_frame = now
     pen = picture.fresh_pen(canvas, @camera) else return
-    picture.draw_gentleman(pen, performance.now)
+    draw(pen)
+  }
+}
+
+fn draw(pen: Pen) {
+  show = performance.now
+  picture.draw_gentleman(pen, show)
+
+  // The hints are placed for a man who's standing still, and would be in the way otherwise.
+  if performance.aim == at_ease and performance.grips.is_empty() {
+    for handle in performance.untried { hints.draw_hint(pen, show.figure(), handle, show.seconds) }
+  }
+}
+
+fn point_of(event: PointerEvent) -> Vector { @camera.to_stage(xy(event.x, event.y)) }
+
+fn press(event: PointerEvent) {
+  if event.button == 0 { performance.grab(event.id, point_of(event)) }
+}
+
+fn move(event: PointerEvent) {
+  @is_over_him = handle_at(performance.now.figure(), point_of(event)) is not none
+  performance.drag(event.id, point_of(event))
+}
+
+// A button that's released over another window, or under a menu, is never reported.
+task let_go_when_interrupted {
+  loop {
+    await Window.wait_for(["blur", "contextmenu"])
+    performance.let_go_of_everything()
   }
 }
 
@@ -34,6 +69,12 @@ pub view Stage() {
       id="gentleman"
       role="img"
       aria-label="A padded gentleman in a tight suit"
+      class.can-grab={@is_over_him}
+      class.grabbing={not performance.grips.is_empty()}
+      on.pointerdown={press(event)}
+      on.pointermove={move(event)}
+      on.pointerup={performance.let_go(event.id)}
+      on.pointercancel={performance.let_go(event.id)}
       on.mount={await animate(element)}
     ></canvas>
   </div>

@@ -1,0 +1,74 @@
+import test_tabs { BrowserTab, wait }
+import ./helpers { canvas, color_at, open_show, pixel_of, point_at, sliders }
+import ./shape/vector { Vector, xy }
+
+with test_tabs
+
+const hat_black = "#2b2230"
+const hat_when_standing = xy(0.0, -640.0)
+
+test "the slider bends him, and At ease stands him up again" {
+  tab = open_show()
+  expect color_at(tab, hat_when_standing) == hat_black
+  tab.type("Bow", "100")
+  wait(1s)
+  expect color_at(tab, hat_when_standing) == ""
+  tab.click("At ease")
+  wait(1s)
+  expect tab.value("Bow") == "0" and color_at(tab, hat_when_standing) == hat_black
+}
+
+const face = xy(10.0, -520.0)
+const glove = xy(10.0, -265.0)
+
+test "pulling his head bows him, and he springs back to the sliders' pose when it's let go" {
+  tab = open_show()
+  tab.type("Stretch", "20")
+  point_at(tab, face)
+  tab.pointer_down()
+  point_at(tab, xy(330.0, -100.0))
+  wait(1s)
+  expect sliders(tab) == ["100", "0", "20"] and color_at(tab, hat_when_standing) == ""
+  tab.pointer_up()
+  wait(1s)
+  expect sliders(tab) == ["0", "0", "20"] and color_at(tab, hat_when_standing) == hat_black
+}
+
+test "dragging the scenery does nothing, even across him" {
+  tab = open_show()
+  point_at(tab, xy(-250.0, -520.0))
+  tab.pointer_down()
+  point_at(tab, face)
+  point_at(tab, xy(330.0, -100.0))
+  expect sliders(tab) == ["0", "0", "0"]
+}
+
+fn swipe(tab: BrowserTab, finger: Int, from: Vector, by: Vector) {
+  (start, end) = (pixel_of(tab, from), pixel_of(tab, from + by))
+  tab.finger_down(canvas, start.x, start.y, finger: finger)
+  tab.finger_move(canvas, end.x, end.y, finger: finger)
+}
+
+test "two fingers pull at once, a third can't take a handle that's held, and a call frees him" {
+  tab = open_show()
+  swipe(tab, 1, glove, xy(0.0, -140.0))
+  swipe(tab, 2, xy(-80.0, -220.0), xy(0.0, 60.0))
+  expect sliders(tab) == ["0", "50", "50"]
+  wait(1s)
+  swipe(tab, 3, xy(-100.0, -160.0), xy(0.0, 100.0))
+  expect sliders(tab) == ["0", "50", "50"]
+  tab.cancel_touch()
+  expect sliders(tab) == ["0", "0", "0"]
+}
+
+test "a hint goes away once its handle has been used, and the others stay" {
+  (bow_hint, squat_hint) = (xy(-159.0, -576.0), xy(244.0, -142.0))
+  tab = open_show()
+  expect color_at(tab, bow_hint) != "" and color_at(tab, squat_hint) != ""
+  point_at(tab, face)
+  tab.pointer_down()
+  point_at(tab, face + xy(50.0, 0.0))
+  tab.pointer_up()
+  wait(1s)
+  expect color_at(tab, bow_hint) == "" and color_at(tab, squat_hint) != ""
+}

@@ -1,0 +1,60 @@
+// Taking hold of the gentleman, and how a pull turns into a pose.
+import ../rules/pose { Pose }
+import ../shape/figure { Figure }
+import ../shape/vector { Vector, heading, xy }
+
+// How far his hips sink in a full squat, and how far his hand rises in a full stretch.
+const squat_depth = 120.0
+const reach_height = 280.0
+
+pub table Handle | hint: Str {
+  head           | "Pull to bow"
+  hips           | "Push down to squat"
+  hand           | "Lift to stretch"
+}
+
+pub fn Handle.position(self, figure: Figure) -> Vector {
+  match self {
+    :head => figure.head() + heading(figure.head_angle()) * 88.0
+    :hips => figure.trunk.at(xy(72.0, -8.0))
+    :hand => figure.hand()
+  }
+}
+
+// He can be taken hold of anywhere. His arms stretch, his upper half bows and the rest squats.
+pub fn handle_at(figure: Figure, point: Vector) -> Handle? {
+  zones: List<(Handle, Vector, F64)> = [
+    (:hand, figure.hand(), 42.0),
+    (:hand, figure.arm.at(xy(0.0, 105.0)), 36.0),
+    (:head, figure.head(), 72.0),
+    (:head, Handle.head.position(figure), 66.0),
+    (:head, figure.trunk.at(xy(8.0, 175.0)), 115.0),
+    (:hips, figure.trunk.at(xy(4.0, 40.0)), 138.0),
+    (:hips, figure.leg.at(xy(16.0, 70.0)), 80.0),
+    (:hand, figure.far_arm.tip(), 60.0),
+  ]
+
+  zones.first_where(((_, center, radius)) => center.distance_to(point) <= radius)?.0
+}
+
+// A pointer that took hold at `start`, when he was in the pose `from`, and is now at `end`.
+pub data Grip { handle: Handle, from: Pose, start: Vector, end: Vector }
+
+// Each handle moves one part of the pose, so that several fingers can pull at once.
+pub fn Grip.pull(self, pose: Pose) -> Pose {
+  fall = @end.y - @start.y
+  pulled = match @handle {
+    :head => Pose { ..pose, bow: @nearest_bow() }
+    :hips => Pose { ..pose, squat: @from.squat + fall / squat_depth }
+    :hand => Pose { ..pose, reach: @from.reach - fall / reach_height }
+  }
+
+  pulled.limited()
+}
+
+// The bow that brings his head nearest to where it has been pulled.
+fn Grip.nearest_bow(self) -> F64 {
+  wanted = Figure(@from).head() + @end - @start
+  bows = List.filled_by(101, step => F64(step - 50) / 50.0)
+  bows.min_by(bow => Figure(Pose { ..@from, bow }).head().distance_to(wanted)) else @from.bow
+}
