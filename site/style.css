@@ -22,6 +22,10 @@ main {
   background: none;
 }
 
+button:not(.ghost, .primary, [role=tab]) { background: #fffaf0; border: 1px solid var(--rule) }
+button:not(.ghost, .primary, [role=tab]):hover:enabled { border-color: var(--primary) }
+main button[type][aria-pressed=true] { background: var(--primary); color: var(--primary-foreground) }
+
 .stage { grid-area: stage; position: relative; overflow: hidden; border-radius: var(--radius) }
 .stage canvas { position: absolute; inset: 0; width: 100%; height: 100%; max-width: none }
 #gentleman { touch-action: none; user-select: none; -webkit-user-select: none }
@@ -30,6 +34,8 @@ main {
 
 .posing, aside { background: var(--paper); border-radius: var(--radius) }
 .posing { grid-area: posing; display: grid; gap: 8px; padding: 10px 16px }
+.routines { display: grid; grid-template-columns: repeat(auto-fit, minmax(9.5rem, 1fr)); gap: 8px }
+.routines button { font: 600 1.05rem var(--font-heading); white-space: nowrap }
 .sliders { display: flex; gap: 8px 20px; align-items: center }
 .sliders label { flex: 1; display: flex; gap: 8px; align-items: center; min-width: 0 }
 .sliders input { flex: 1; min-width: 0 }

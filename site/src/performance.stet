@@ -1,14 +1,12 @@
 // The state of the show, and the ways in which the player can pose him.
 import ./rules/gentleman { tick_seconds }
-import ./rules/pose { Pose }
+import ./rules/pose { Pose, at_ease }
 import ./shape/vector { Vector }
 import ./show/grip { Grip, Handle, handle_at }
+import ./show/routine { Routine }
 import ./show/show { Show }
 
 pub var now = Show {}
-
-// The pose that he returns to when nobody is pulling him.
-pub var held = Pose {}
 
 // The pointers that have hold of him, by their ids.
 pub var grips = Map<Int, Grip>()
@@ -19,20 +17,21 @@ pub var untried: List<Handle> = Handle.all
 // Time that has passed, but isn't yet enough for a tick.
 var spare_seconds = 0.0
 
-// The pose that he's trying to take.
-pub live aim = pulled(@held, @grips)
+pub live aim = @now.aim(@grips.values())
+pub live routine = @now.act?.routine
 
-fn pulled(pose: Pose, grips_now: Map<Int, Grip>) -> Pose {
-  var result = pose
-  for _, grip in grips_now { result = grip.pull(result) }
-  result
+pub fn hold(pose: Pose) { @now.hold(pose) }
+
+// Asking for the routine that he's in the middle of stops it.
+pub fn toggle_routine(chosen: Routine) {
+  let_go_of_everything()
+  if @routine == chosen { @now.hold(at_ease) } else { @now.perform(chosen) }
 }
-
-pub fn hold(pose: Pose) { @held = pose.limited() }
 
 pub fn grab(pointer: Int, point: Vector) {
   handle = handle_at(@now.figure(), point) else return
   if @grips.any((_, grip) => grip.handle == handle) { return }
+  if @routine is not none { @now.hold(at_ease) }
   @grips[pointer] = Grip { handle, from: @now.man.pose, start: point, end: point }
 }
 
@@ -47,9 +46,10 @@ pub fn let_go(pointer: Int) { @grips.swap_remove(pointer) }
 pub fn let_go_of_everything() { @grips = Map() }
 
 pub fn advance(seconds: F64) {
+  pulled = if @grips.is_empty() { none } else { some(@aim) }
   @spare_seconds += seconds
   while @spare_seconds >= tick_seconds {
     @spare_seconds -= tick_seconds
-    @now.tick(@aim)
+    @now.tick(pulled: pulled)
   }
 }

@@ -72,3 +72,36 @@ test "a hint goes away once its handle has been used, and the others stay" {
   wait(1s)
   expect color_at(tab, bow_hint) == "" and color_at(tab, squat_hint) != ""
 }
+
+fn is_playing(tab: BrowserTab, routine: Str) -> Bool {
+  tab.attribute(routine, "aria-pressed") == "true"
+}
+
+test "a routine plays through, and leaves him at ease" {
+  tab = open_show()
+  tab.type("Stretch", "40")
+  tab.click("Greet the Duchess")
+  wait(6s)
+  expect is_playing(tab, "Greet the Duchess") and sliders(tab) == ["100", "0", "0"]
+  wait(3s)
+  expect not is_playing(tab, "Greet the Duchess") and sliders(tab) == ["0", "0", "0"]
+}
+
+test "a routine stops when it's asked for again, replaced, or interrupted by a slider or a pull" {
+  tab = open_show()
+  tab.click("Hail a cab")
+  wait(400ms)
+  match each(0..4) {
+    0 => tab.click("Hail a cab")
+    1 => tab.click("Pick up a sixpence")
+    2 => tab.type("Stretch", "0")
+    else => {
+      point_at(tab, face)
+      tab.pointer_down()
+      tab.pointer_up()
+    }
+  }
+
+  wait(1500ms)
+  expect not is_playing(tab, "Hail a cab") and tab.value("Stretch") == "0"
+}

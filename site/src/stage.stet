@@ -38,7 +38,7 @@ fn draw(pen: Pen) {
   picture.draw_gentleman(pen, show)
 
   // The hints are placed for a man who's standing still, and would be in the way otherwise.
-  if performance.aim == at_ease and performance.grips.is_empty() {
+  if performance.aim == at_ease and performance.grips.is_empty() and show.act is none {
     for handle in performance.untried { hints.draw_hint(pen, show.figure(), handle, show.seconds) }
   }
 }

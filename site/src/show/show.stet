@@ -1,15 +1,52 @@
 // Everything on the stage that moves, as one value.
+import ../rules/gentleman { Gentleman, tick_seconds }
+import ../rules/pose { Pose, at_ease }
 import ../shape/figure { Figure }
 import ../shape/gaps { Gaps }
-import ../rules/gentleman { Gentleman, tick_seconds }
-import ../rules/pose { Pose }
+import ./grip { Grip }
+import ./routine { Routine }
 
-pub data Show { man: Gentleman = Gentleman {}, gaps: Gaps = Gaps(), seconds: F64 = 0.0 }
+// A routine that's under way.
+pub data Act { routine: Routine, began: F64 }
 
-pub fn Show.tick(edit self, aim: Pose) {
+pub data Show {
+  seconds: F64 = 0.0,
+  man: Gentleman = Gentleman {},
+  gaps: Gaps = Gaps(),
+
+  // The pose that he returns to when nobody is pulling him.
+  held: Pose = at_ease,
+  act: Act? = none,
+}
+
+pub fn Show.hold(edit self, pose: Pose) {
+  @act = none
+  @held = pose.limited()
+}
+
+pub fn Show.perform(edit self, routine: Routine) { @act = Act { routine, began: @seconds } }
+
+// The pose that he's trying to take.
+pub fn Show.aim(self, grips: [Grip]) -> Pose {
+  var pose = @held
+  for grip in grips { pose = grip.pull(pose) }
+  pose
+}
+
+// Moves everything on by one tick. `pulled` is where he's being pulled to, if he is.
+pub fn Show.tick(edit self, pulled: Pose? = none) {
   @seconds += tick_seconds
-  _ = @man.tick(aim)
+  @follow_routine()
+  _ = @man.tick(pulled else @held)
   @gaps.follow(@man.suit, @man.pose, tick_seconds)
+}
+
+fn Show.follow_routine(edit self) {
+  act = @act else return
+  match act.routine.pose_at(@seconds - act.began) {
+    some(pose) => @held = pose
+    none => @hold(at_ease)
+  }
 }
 
 // He breathes, so far as the waistcoat allows.
