@@ -1,5 +1,6 @@
 import ./posing { Posing }
 import ./stage { Stage }
+import ./workbench { Workbench }
 
 view Page() {
   <main class="light">
@@ -10,6 +11,7 @@ view Page() {
         <h1>"One Bow Too Deep"</h1>
         <p>"Sir Aubrey Bolster, in a suit one size too small"</p>
       </hgroup>
+      <Workbench/>
     </aside>
   </main>
 }

@@ -44,3 +44,14 @@ pub fn point_at(tab: BrowserTab, point: Vector) {
 pub fn sliders(tab: BrowserTab) -> List<Text> {
   ["Bow", "Squat", "Stretch"].map(label => tab.value(label))
 }
+
+// What the workbench says of each seam, such as "12 of 12 holding, tight".
+pub fn seam_reports(tab: BrowserTab) -> List<Text> { tab.texts(css(".seams small")) }
+
+pub const as_delivered: List<Text> = [
+  "12 of 12 holding, tight",
+  "10 of 10 holding, tight",
+  "5 of 5 holding, tight",
+  "12 of 12 holding, loose",
+  "10 of 10 holding, tight",
+]

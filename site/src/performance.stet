@@ -1,12 +1,17 @@
-// The state of the show, and the ways in which the player can pose him.
+// The state of the show, and the ways in which the player can change it.
 import ./rules/gentleman { tick_seconds }
+import ./rules/pattern { Place }
 import ./rules/pose { Pose, at_ease }
+import ./rules/thread { Thread }
 import ./shape/vector { Vector }
 import ./show/grip { Grip, Handle, handle_at }
 import ./show/routine { Routine }
 import ./show/show { Show }
 
 pub var now = Show {}
+
+// The thread that's in the needle.
+pub var thread = Thread.elastic
 
 // The pointers that have hold of him, by their ids.
 pub var grips = Map<Int, Grip>()
@@ -44,6 +49,15 @@ pub fn drag(pointer: Int, point: Vector) {
 
 pub fn let_go(pointer: Int) { @grips.swap_remove(pointer) }
 pub fn let_go_of_everything() { @grips = Map() }
+
+pub fn choose(chosen: Thread) { @thread = chosen }
+pub fn resew(place: Place) { @now.man.suit.sew_seam(place, @thread) }
+pub fn mend() { @now.mend(@thread) }
+
+pub fn start_over() {
+  let_go_of_everything()
+  @now = Show {}
+}
 
 pub fn advance(seconds: F64) {
   pulled = if @grips.is_empty() { none } else { some(@aim) }

@@ -25,6 +25,12 @@ pub fn Seam.new(thread: Thread, limits: [Size]) -> Seam {
 pub fn Seam.size(self) -> Size { @fastenings.size }
 pub fn Seam.broken_count(self) -> Size { @fastenings.count(it => not it.is_holding()) }
 
+// The thread that it's all sewn with, unless it has a mixture.
+pub fn Seam.only_thread(self) -> Thread? {
+  thread = (try @fastenings.first()).thread
+  if @fastenings.all(it => it.thread == thread) { thread } else { none }
+}
+
 // How many steps it is from `at` to the nearest fastening that holds, up the seam and down it. The
 // cloth holds just past each end.
 pub fn Seam.steps_to_holders(self, at: Size) -> (Int, Int) {

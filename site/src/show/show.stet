@@ -1,6 +1,8 @@
 // Everything on the stage that moves, as one value.
 import ../rules/gentleman { Gentleman, tick_seconds }
+import ../rules/pattern { all_spots }
 import ../rules/pose { Pose, at_ease }
+import ../rules/thread { Thread }
 import ../shape/figure { Figure }
 import ../shape/gaps { Gaps }
 import ./grip { Grip }
@@ -25,6 +27,13 @@ pub fn Show.hold(edit self, pose: Pose) {
 }
 
 pub fn Show.perform(edit self, routine: Routine) { @act = Act { routine, began: @seconds } }
+
+// Sews up whatever is broken, and leaves the rest in the thread that it has.
+pub fn Show.mend(edit self, thread: Thread) {
+  for spot in all_spots() {
+    if not @man.suit.at(spot).is_holding() { @man.suit.sew(spot, thread) }
+  }
+}
 
 // The pose that he's trying to take.
 pub fn Show.aim(self, grips: [Grip]) -> Pose {

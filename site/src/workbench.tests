@@ -1,0 +1,68 @@
+import test_tabs { BrowserTab, css, wait }
+import ./helpers { as_delivered, open_show, seam_reports, sliders, strike }
+import ./rules/pose { Pose }
+
+with test_tabs
+
+const seat_bars = ".seams li:nth-child(4) .gauge > span"
+
+fn seat_marks(tab: BrowserTab) -> Text {
+  List
+    .filled_by(12, at => if tab.count(css("{seat_bars}:nth-child({at + 1}).broken")) == 1 {
+      "x"
+    } else {
+      "|"
+    })
+    .join("")
+}
+
+test "the workbench counts a rip, and it stays until it's mended with the chosen thread" {
+  tab = open_show()
+  expect seam_reports(tab) == as_delivered and tab.is_disabled("Nothing to mend")
+  strike(tab, Pose { bow: 0.65 }, 4s)
+  strike(tab, Pose {}, 2s)
+  expect seam_reports(tab)[3] == "7 of 12 holding, loose"
+  expect seat_marks(tab) == "|||xxxxx||||"
+
+  tab.click("Tight")
+  tab.click("Mend 5 with tight")
+  expect seam_reports(tab)[3] == "12 of 12 holding, mixed"
+  expect seam_reports(tab)[0] == "12 of 12 holding, tight" and tab.is_disabled("Nothing to mend")
+}
+
+test "with the seat resewn in elastic, the back gives next" {
+  tab = open_show()
+  tab.click("Resew seat")
+  strike(tab, Pose { bow: 1.0 }, 3s)
+  expect seam_reports(tab)[3] == "12 of 12 holding, elastic"
+  expect seam_reports(tab)[0] == "0 of 12 holding, tight"
+}
+
+test "a seam that's resewn while he's still bent over goes again" {
+  tab = open_show()
+  strike(tab, Pose { reach: 1.0 }, 2s)
+  tab.click("Tight")
+  tab.click("Resew sleeve")
+  expect seam_reports(tab)[1] == "10 of 10 holding, tight"
+  wait(2s)
+  expect seam_reports(tab)[1] == "0 of 10 holding, tight"
+}
+
+// At ease the third button is stretched 0.48 * 0.961, and the loose seat eases that by 5%, to 438.
+// So it carries 876 grams, and its limit is 100% of 1,760.
+test "a gauge shows each load as a share of its limit" {
+  tab = open_show()
+  style =
+    tab.attribute(css(".seams li:nth-child(3) .gauge > span:nth-child(3) > span"), "style") else ""
+  expect style.contains("height: 49%")
+}
+
+test "a new suit is as it was delivered, and he's at ease in it" {
+  tab = open_show()
+  tab.click("Resew back")
+  tab.click("Pick up a sixpence")
+  wait(4s)
+  tab.click("New suit")
+  wait(1s)
+  expect seam_reports(tab) == as_delivered and sliders(tab) == ["0", "0", "0"]
+}
