@@ -31,6 +31,22 @@ main button[type][aria-pressed=true] { background: var(--primary); color: var(--
 #gentleman { touch-action: none; user-select: none; -webkit-user-select: none }
 #gentleman.can-grab { cursor: grab }
 #gentleman.grabbing { cursor: grabbing }
+#gentleman.sewing { cursor: none }
+
+.tools { position: absolute; inset: auto auto 10px 10px; display: flex; gap: 4px }
+
+.caption {
+  position: absolute;
+  inset: 10px 10px auto;
+  width: fit-content;
+  margin-inline: auto;
+  padding: 4px 14px;
+  border-radius: 1rem;
+  background: #23141c;
+  color: #fffaf0;
+  font: italic 1.05rem var(--font-heading);
+  pointer-events: none;
+}
 
 .posing, aside { background: var(--paper); border-radius: var(--radius) }
 .posing { grid-area: posing; display: grid; gap: 8px; padding: 10px 16px }

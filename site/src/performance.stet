@@ -5,16 +5,25 @@ import ./rules/pose { Pose, at_ease }
 import ./rules/thread { Thread }
 import ./shape/vector { Vector }
 import ./show/grip { Grip, Handle, handle_at }
+import ./show/needle { spots_along }
 import ./show/routine { Routine }
 import ./show/show { Show }
 
 pub var now = Show {}
+
+pub type Tool = hand | needle
+
+// What a pointer on the stage does.
+pub var tool = Tool.hand
 
 // The thread that's in the needle.
 pub var thread = Thread.elastic
 
 // The pointers that have hold of him, by their ids.
 pub var grips = Map<Int, Grip>()
+
+// Where each pointer that's sewing last was, by its id.
+var needles = Map<Int, Vector>()
 
 // The handles that the player hasn't found yet.
 pub var untried: List<Handle> = Handle.all
@@ -33,25 +42,51 @@ pub fn toggle_routine(chosen: Routine) {
   if @routine == chosen { @now.hold(at_ease) } else { @now.perform(chosen) }
 }
 
-pub fn grab(pointer: Int, point: Vector) {
-  handle = handle_at(@now.figure(), point) else return
-  if @grips.any((_, grip) => grip.handle == handle) { return }
-  if @routine is not none { @now.hold(at_ease) }
-  @grips[pointer] = Grip { handle, from: @now.man.pose, start: point, end: point }
+pub fn pick_up(chosen: Tool) {
+  let_go_of_everything()
+  @tool = chosen
+}
+
+pub fn press(pointer: Int, point: Vector) {
+  match @tool {
+    :hand => grab(pointer, point)
+    :needle => sew_to(pointer, point)
+  }
 }
 
 pub fn drag(pointer: Int, point: Vector) {
+  if @needles.has(pointer) { sew_to(pointer, point) }
   if edit @grips.get(pointer) is some(grip) {
     grip.end = point
     if grip.start.distance_to(point) > 30.0 { @untried.retain(handle => handle != grip.handle) }
   }
 }
 
-pub fn let_go(pointer: Int) { @grips.swap_remove(pointer) }
-pub fn let_go_of_everything() { @grips = Map() }
+pub fn let_go(pointer: Int) {
+  @grips.swap_remove(pointer)
+  @needles.swap_remove(pointer)
+}
+
+pub fn let_go_of_everything() {
+  @grips = Map()
+  @needles = Map()
+}
+
+fn grab(pointer: Int, point: Vector) {
+  handle = handle_at(@now.figure(), point) else return
+  if @grips.any((_, grip) => grip.handle == handle) { return }
+  if @routine is not none { @now.hold(at_ease) }
+  @grips[pointer] = Grip { handle, from: @now.man.pose, start: point, end: point }
+}
+
+fn sew_to(pointer: Int, point: Vector) {
+  from = @needles.get(pointer) else point
+  @needles[pointer] = point
+  @now.sew(spots_along(@now.figure(), from, point), @thread)
+}
 
 pub fn choose(chosen: Thread) { @thread = chosen }
-pub fn resew(place: Place) { @now.man.suit.sew_seam(place, @thread) }
+pub fn resew(place: Place) { @now.sew(place.spots(), @thread) }
 pub fn mend() { @now.mend(@thread) }
 
 pub fn start_over() {

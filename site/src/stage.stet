@@ -1,5 +1,6 @@
 // The canvas, the loop that keeps it painted, and the pointers on it.
 import browser
+import icons { Icon }
 import ./paint/brush { Pen }
 import ./paint/hints
 import ./paint/picture
@@ -9,8 +10,12 @@ import ./rules/pose { at_ease }
 import ./shape/camera { Camera }
 import ./shape/vector { Vector, xy }
 import ./show/grip { handle_at }
+import ./show/show { Show }
 
 var camera = Camera {}
+
+// Where on the stage the pointer is, if it's over it.
+var pointer: Vector? = none
 var is_over_him = false
 
 fn keep_scenery_painted(canvas: HTMLCanvasElement) {
@@ -36,20 +41,32 @@ fn animate(canvas: HTMLCanvasElement) {
 fn draw(pen: Pen) {
   show = performance.now
   picture.draw_gentleman(pen, show)
-
-  // The hints are placed for a man who's standing still, and would be in the way otherwise.
-  if performance.aim == at_ease and performance.grips.is_empty() and show.act is none {
-    for handle in performance.untried { hints.draw_hint(pen, show.figure(), handle, show.seconds) }
+  match performance.tool {
+    :hand => draw_hints(pen, show)
+    :needle => if @pointer is some(point) {
+      hints.draw_needle(pen, show.figure(), point, performance.thread)
+    }
   }
+}
+
+// The hints are placed for a man who's standing still, and would be in the way otherwise.
+fn draw_hints(pen: Pen, show: Show) {
+  if performance.aim != at_ease or not performance.grips.is_empty() or show.act is not none {
+    return
+  }
+
+  for handle in performance.untried { hints.draw_hint(pen, show.figure(), handle, show.seconds) }
 }
 
 fn point_of(event: PointerEvent) -> Vector { @camera.to_stage(xy(event.x, event.y)) }
 
 fn press(event: PointerEvent) {
-  if event.button == 0 { performance.grab(event.id, point_of(event)) }
+  @pointer = point_of(event)
+  if event.button == 0 { performance.press(event.id, point_of(event)) }
 }
 
 fn move(event: PointerEvent) {
+  @pointer = point_of(event)
   @is_over_him = handle_at(performance.now.figure(), point_of(event)) is not none
   performance.drag(event.id, point_of(event))
 }
@@ -71,11 +88,30 @@ pub view Stage() {
       aria-label="A padded gentleman in a tight suit"
       class.can-grab={@is_over_him}
       class.grabbing={not performance.grips.is_empty()}
+      class.sewing={performance.tool == :needle}
+      on.pointerleave={@pointer = none}
       on.pointerdown={press(event)}
       on.pointermove={move(event)}
       on.pointerup={performance.let_go(event.id)}
       on.pointercancel={performance.let_go(event.id)}
       on.mount={await animate(element)}
     ></canvas>
+    <div class="tools" role="group" aria-label="Tool">
+      <ToolButton tool={:hand}><Icon name={icons.hand}/>"Pull"</ToolButton>
+      <ToolButton tool={:needle}><Icon name={icons.spool}/>"Sew"</ToolButton>
+    </div>
+    if performance.tool == :needle {
+      <p class="caption">"Drag along a seam to sew it with {performance.thread.name} thread."</p>
+    }
   </div>
+}
+
+view ToolButton(tool: performance.Tool, children: view()) {
+  <button
+    type="button"
+    aria-pressed={performance.tool == tool}
+    on.click={performance.pick_up(tool)}
+  >
+    children()
+  </button>
 }

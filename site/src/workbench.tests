@@ -1,6 +1,8 @@
 import test_tabs { BrowserTab, css, wait }
-import ./helpers { as_delivered, open_show, seam_reports, sliders, strike }
+import ./helpers { as_delivered, color_at, open_show, point_at, seam_reports, sliders, strike }
+import ./rules/pattern { Spot }
 import ./rules/pose { Pose }
+import ./shape/figure { Figure }
 
 with test_tabs
 
@@ -66,3 +68,27 @@ test "a new suit is as it was delivered, and he's at ease in it" {
   wait(1s)
   expect seam_reports(tab) == as_delivered and sliders(tab) == ["0", "0", "0"]
 }
+
+test "the needle sews the stitches that it's dragged over, and doesn't pull him" {
+  figure = Figure(Pose {})
+  stitches = List.filled_by(10, at => figure.position_of(Spot { place: :leg, at }))
+  tab = open_show()
+  tab.click("Sew")
+  tab.click("Loose")
+  point_at(tab, stitches[2])
+  tab.pointer_down()
+  point_at(tab, stitches[5])
+  expect sliders(tab) == ["0", "0", "0"]
+  tab.pointer_up()
+  point_at(tab, stitches[8])
+  expect seam_reports(tab)[4] == "10 of 10 holding, mixed"
+
+  // A tight stitch is a straight yellow line, so its middle shows which ones are left.
+  tab.click("Pull")
+  tab.type("Stretch", "1")
+  wait(1s)
+  expect stitches.map(point => if is_yellow(color_at(tab, point)) { "t" } else { "l" }).join("")
+    == "ttlllltttt"
+}
+
+fn is_yellow(color: Str) -> Bool { color.starts_with("#ffd") }

@@ -1,9 +1,12 @@
-// The labels that show a newcomer where to take hold.
+// What's drawn over the show to help the player: where to take hold, and where the needle is.
 import browser
+import ../rules/thread { Thread }
 import ../shape/figure { Figure }
 import ../shape/vector { Vector, xy }
 import ../show/grip { Handle }
-import ./brush { Pen, disc, ink, line, fill, ring, serif, white, write }
+import ../show/needle { spot_at }
+import ./brush { cutout, flourish, placed, Pen, disc, ink, line, fill, ring, serif, white, write }
+import ./seams { color_of }
 
 pub fn draw_hint(pen: Pen, figure: Figure, handle: Handle, seconds: F64) {
   center = handle.position(figure)
@@ -27,4 +30,15 @@ fn offset_of(handle: Handle) -> Vector {
     :hips => xy(180.0, 84.0)
     :hand => xy(235.0, -22.0)
   }
+}
+
+// The needle's point is at the pointer, and a ring marks the stitch that it would sew.
+pub fn draw_needle(pen: Pen, figure: Figure, point: Vector, thread: Thread) {
+  if spot_at(figure, point) is some(spot) { ring(pen, figure.position_of(spot), 14.0, white, 2.5) }
+  placed(pen, point, 0.6, () => {
+    cutout(pen, "M0 0 L3.5 -58 Q0 -72 -3.5 -58 Z", "#e4e9f0", outline: 1.5)
+    tail = "M0 -60 C22 -76 34 -52 28 -38 S44 -14 54 -26"
+    flourish(pen, tail, width: 5.0)
+    flourish(pen, tail, color_of(thread), 2.8)
+  })
 }

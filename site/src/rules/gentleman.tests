@@ -1,3 +1,4 @@
+import ./pattern { all_spots }
 import ./thread { Thread }
 
 data Snap { spot: Spot, seconds: F64 }
@@ -20,7 +21,7 @@ fn places_torn(take man: Gentleman, aim: Pose) -> List<Place> {
 
 fn sewn_all_over(thread: Thread) -> Gentleman {
   var man = Gentleman {}
-  for place in Place.all { man.suit.sew_seam(place, thread) }
+  for spot in all_spots() { man.suit.sew(spot, thread) }
   man
 }
 
@@ -52,7 +53,7 @@ test "tight stitches race to the end of the seam" {
 
 test "elastic saves the seat, and then the back gives" {
   var man = Gentleman {}
-  man.suit.sew_seam(:seat, :elastic)
+  for spot in Place.seat.spots() { man.suit.sew(spot, :elastic) }
   expect places_torn(man, Pose { bow: 1.0 }) == [:back]
 }
 

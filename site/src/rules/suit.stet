@@ -12,7 +12,7 @@ pub type Suit { pub readonly seams: List<Seam> }
   claim every method { only_the_worst_broke(old self, self) }
 
   // What's broken stays broken until it's mended.
-  claim every method except [sew, sew_seam] { nothing_healed(old self, self) }
+  claim every method except [sew] { nothing_healed(old self, self) }
 
 // The suit as the tailor delivered it.
 pub fn Suit.new() -> Suit {
@@ -78,13 +78,6 @@ pub fn Suit.sew(edit self, spot: Spot, thread: Thread) {
   }
 
   @seams[Int(spot.place)].sew(spot.at, thread, limit_of(spot, thread))
-}
-
-pub fn Suit.sew_seam(edit self, place: Place, thread: Thread) {
-  claim every it in @seam(place).fastenings { it.is_holding() and it.thread == thread }
-  claim every other: Place { other == place or @seam(other) == old @seam(other) }
-
-  @seams[Int(place)] = sewn(place, thread)
 }
 
 spec fn is_real(spot: Spot) -> Bool { spot.at < spot.place.count }

@@ -1,6 +1,6 @@
 // Everything on the stage that moves, as one value.
 import ../rules/gentleman { Gentleman, tick_seconds }
-import ../rules/pattern { all_spots }
+import ../rules/pattern { Spot, all_spots }
 import ../rules/pose { Pose, at_ease }
 import ../rules/thread { Thread }
 import ../shape/figure { Figure }
@@ -28,11 +28,18 @@ pub fn Show.hold(edit self, pose: Pose) {
 
 pub fn Show.perform(edit self, routine: Routine) { @act = Act { routine, began: @seconds } }
 
+// A stitch that's already holding in this thread is left as it is.
+pub fn Show.sew(edit self, spots: [Spot], thread: Thread) {
+  for spot in spots {
+    fastening = @man.suit.at(spot)
+    if fastening.is_holding() and fastening.thread == thread { continue }
+    @man.suit.sew(spot, thread)
+  }
+}
+
 // Sews up whatever is broken, and leaves the rest in the thread that it has.
 pub fn Show.mend(edit self, thread: Thread) {
-  for spot in all_spots() {
-    if not @man.suit.at(spot).is_holding() { @man.suit.sew(spot, thread) }
-  }
+  @sew(all_spots().filter(spot => not @man.suit.at(spot).is_holding()), thread)
 }
 
 // The pose that he's trying to take.
