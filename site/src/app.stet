@@ -1,3 +1,4 @@
+import ./ledger { IncidentBook }
 import ./posing { Posing }
 import ./stage { Stage }
 import ./workbench { Workbench }
@@ -12,6 +13,7 @@ view Page() {
         <p>"Sir Aubrey Bolster, in a suit one size too small"</p>
       </hgroup>
       <Workbench/>
+      <IncidentBook/>
     </aside>
   </main>
 }

@@ -6,6 +6,7 @@ import ../rules/thread { Thread }
 import ../shape/figure { Figure }
 import ../shape/gaps { Gaps }
 import ./grip { Grip }
+import ./incidents { Incidents }
 import ./routine { Routine }
 
 // A routine that's under way.
@@ -15,6 +16,7 @@ pub data Show {
   seconds: F64 = 0.0,
   man: Gentleman = Gentleman {},
   gaps: Gaps = Gaps(),
+  incidents: Incidents = Incidents(),
 
   // The pose that he returns to when nobody is pulling him.
   held: Pose = at_ease,
@@ -34,6 +36,7 @@ pub fn Show.sew(edit self, spots: [Spot], thread: Thread) {
     fastening = @man.suit.at(spot)
     if fastening.is_holding() and fastening.thread == thread { continue }
     @man.suit.sew(spot, thread)
+    @incidents.note_sewing(spot.place)
   }
 }
 
@@ -53,7 +56,7 @@ pub fn Show.aim(self, grips: [Grip]) -> Pose {
 pub fn Show.tick(edit self, pulled: Pose? = none) {
   @seconds += tick_seconds
   @follow_routine()
-  _ = @man.tick(pulled else @held)
+  if @man.tick(pulled else @held) is some(spot) { _ = @incidents.record(spot.place, @seconds) }
   @gaps.follow(@man.suit, @man.pose, tick_seconds)
 }
 
