@@ -40,7 +40,7 @@ fn animate(canvas: HTMLCanvasElement) {
 
 fn draw(pen: Pen) {
   show = performance.now
-  picture.draw_gentleman(pen, show)
+  picture.draw_show(pen, show)
   match performance.tool {
     :hand => draw_hints(pen, show)
     :needle => if @pointer is some(point) {

@@ -8,6 +8,7 @@ import ../show/show { Show }
 import ./body
 import ./brush { Pen, oval }
 import ./head
+import ./props
 import ./seams
 import ./shown_seam { ShownSeam }
 
@@ -29,7 +30,14 @@ pub fn fresh_pen(canvas: HTMLCanvasElement, camera: Camera) -> Pen? {
   pen
 }
 
-pub fn draw_gentleman(pen: Pen, show: Show) {
+pub fn draw_show(pen: Pen, show: Show) {
+  props.draw_gong(pen, show.seconds - (show.gong_rung_at else -60.0))
+  draw_gentleman(pen, show)
+  for button in show.lost_buttons { props.draw_lost_button(pen, button) }
+  props.draw_fuss(pen, show.fuss)
+}
+
+fn draw_gentleman(pen: Pen, show: Show) {
   figure = show.figure()
   oval(pen, xy(20.0 + figure.head().x * 0.2, -4.0), 135.0, 17.0, "rgb(40 16 8 / 0.3)")
   body.draw_far_side(pen, figure)

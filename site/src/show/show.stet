@@ -5,6 +5,9 @@ import ../rules/pose { Pose, at_ease }
 import ../rules/thread { Thread }
 import ../shape/figure { Figure }
 import ../shape/gaps { Gaps }
+import ../shape/vector { xy }
+import ./buttons { Button, gong_center }
+import ./fuss { Fuss }
 import ./grip { Grip }
 import ./incidents { Incidents }
 import ./routine { Routine }
@@ -17,6 +20,9 @@ pub data Show {
   man: Gentleman = Gentleman {},
   gaps: Gaps = Gaps(),
   incidents: Incidents = Incidents(),
+  lost_buttons: List<Button> = [],
+  gong_rung_at: F64? = none,
+  fuss: Fuss = Fuss {},
 
   // The pose that he returns to when nobody is pulling him.
   held: Pose = at_ease,
@@ -37,6 +43,7 @@ pub fn Show.sew(edit self, spots: [Spot], thread: Thread) {
     if fastening.is_holding() and fastening.thread == thread { continue }
     @man.suit.sew(spot, thread)
     @incidents.note_sewing(spot.place)
+    @lost_buttons.retain(button => button.spot != spot)
   }
 }
 
@@ -56,8 +63,26 @@ pub fn Show.aim(self, grips: [Grip]) -> Pose {
 pub fn Show.tick(edit self, pulled: Pose? = none) {
   @seconds += tick_seconds
   @follow_routine()
-  if @man.tick(pulled else @held) is some(spot) { _ = @incidents.record(spot.place, @seconds) }
+  if @man.tick(pulled else @held) is some(spot) { @react_to_snap(spot) }
   @gaps.follow(@man.suit, @man.pose, tick_seconds)
+  @fly_buttons()
+  @fuss.settle(tick_seconds)
+}
+
+fn Show.react_to_snap(edit self, spot: Spot) {
+  (figure, thread) = (@figure(), @man.suit.at(spot).thread)
+  run = @incidents.record(spot.place, @seconds)
+  @fuss.add_snap(figure, spot, thread, run)
+  if spot.place.has_buttons() { @lost_buttons.push(Button(figure, spot, thread)) }
+}
+
+fn Show.fly_buttons(edit self) {
+  for edit button in @lost_buttons {
+    if button.fly(tick_seconds) == :gong {
+      @gong_rung_at = @seconds
+      @fuss.exclaim("BONNNG!", gong_center + xy(0.0, -80.0), 42.0, 0.1)
+    }
+  }
 }
 
 fn Show.follow_routine(edit self) {
