@@ -49,12 +49,10 @@ fn draw(pen: Pen) {
   }
 }
 
-// The hints are placed for a man who's standing still, and would be in the way otherwise.
+// The hints are placed for a man who's standing quietly, and would be in the way otherwise.
 fn draw_hints(pen: Pen, show: Show) {
-  if performance.aim != at_ease or not performance.grips.is_empty() or show.act is not none {
-    return
-  }
-
+  is_still = performance.aim == at_ease and performance.grips.is_empty() and show.act is none
+  if not is_still or show.mood.words() is not none { return }
   for handle in performance.untried { hints.draw_hint(pen, show.figure(), handle, show.seconds) }
 }
 
@@ -96,6 +94,7 @@ pub view Stage() {
       on.pointercancel={performance.let_go(event.id)}
       on.mount={await animate(element)}
     ></canvas>
+    <p class="sr-only" role="status">{performance.now.mood.words() else ""}</p>
     <div class="tools" role="group" aria-label="Tool">
       <ToolButton tool={:hand}><Icon name={icons.hand}/>"Pull"</ToolButton>
       <ToolButton tool={:needle}><Icon name={icons.spool}/>"Sew"</ToolButton>

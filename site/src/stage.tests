@@ -53,9 +53,9 @@ test "with every seam gone, there's only stuffing, shirt and shorts to be seen" 
     }
   }
 
-  // His face shows that the test would know skin if it saw any.
+  // His jaw shows that the test would know skin if it saw any.
   strike(tab, Pose {}, 2s)
-  expect is_like_skin(color_at(tab, Figure(Pose {}).head() + xy(10.0, 46.0)))
+  expect is_like_skin(color_at(tab, Figure(Pose {}).head() + xy(-20.0, 32.0)))
 }
 
 table expected_behind(place: Place) -> Str {

@@ -32,9 +32,11 @@ pub fn fresh_pen(canvas: HTMLCanvasElement, camera: Camera) -> Pen? {
 
 pub fn draw_show(pen: Pen, show: Show) {
   props.draw_gong(pen, show.seconds - (show.gong_rung_at else -60.0))
+  if show.act?.routine == :sixpence { props.draw_sixpence(pen) }
   draw_gentleman(pen, show)
   for button in show.lost_buttons { props.draw_lost_button(pen, button) }
   props.draw_fuss(pen, show.fuss)
+  if show.mood.words() is some(text) { props.draw_speech(pen, text, show.figure().head()) }
 }
 
 fn draw_gentleman(pen: Pen, show: Show) {
@@ -49,9 +51,10 @@ fn draw_gentleman(pen: Pen, show: Show) {
   draw_seam(pen, show, figure, :waistcoat)
   body.draw_jacket(pen, figure.trunk)
   draw_seam(pen, show, figure, :back)
-  head.draw_head(pen, figure)
+  head.draw_head(pen, figure, show.mood, show.seconds)
   body.draw_near_arm(pen, figure.arm)
   draw_seam(pen, show, figure, :sleeve)
+  head.draw_monocle(pen, figure, show.mood, show.seconds)
 }
 
 fn draw_seam(pen: Pen, show: Show, figure: Figure, place: Place) {

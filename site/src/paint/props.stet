@@ -1,9 +1,11 @@
-// Everything that moves and isn't the gentleman: the gong, lost buttons, scraps and noises.
+// Everything that moves and isn't the gentleman: props, lost buttons, scraps and words.
 import browser
 import ../shape/vector { Vector, eased, xy }
 import ../show/buttons { Button, gong_center, gong_radius }
 import ../show/fuss { Fuss, Scrap, Word, scrap_seconds }
-import ./brush { Pen, disc, flourish, line, placed, ring, serif, white, write }
+import ./brush {
+  Pen, disc, fill, flourish, ink, line, oval, patch, placed, ring, serif, stroke, white, write,
+}
 import ./seams { color_of, draw_button }
 
 const cord_length = 420.0
@@ -70,4 +72,32 @@ fn draw_word(pen: Pen, word: Word) {
       outline: word.size / 10.0,
     )
   })
+}
+
+pub fn draw_sixpence(pen: Pen) {
+  oval(pen, xy(170.0, 0.0), 16.0, 8.0, ink)
+  oval(pen, xy(170.0, -1.5), 14.0, 5.5, "#e4e9f0")
+}
+
+// The balloon floats above and ahead of him, as far as the stage allows.
+pub fn draw_speech(pen: Pen, text: Str, head: Vector) {
+  pen.font = "italic 600 23px {serif}"
+  half_width = pen.measure_text(text).width / 2.0 + 18.0
+  center = xy(min(head.x + 84.0 + half_width, 380.0 - half_width), max(head.y - 175.0, -620.0))
+  root = xy(
+    (head.x + 60.0).clamp(center.x - half_width + 44.0, center.x + half_width - 44.0),
+    center.y + 18.0,
+  )
+  tail = [
+    root - xy(12.0, 0.0),
+    root.toward(head, 42.0 / root.distance_to(head)),
+    root + xy(12.0, 0.0),
+  ]
+  patch(pen, tail, white, outline: 2.5)
+  pen.begin_path()
+  pen.round_rect(center.x - half_width, center.y - 24.0, half_width * 2.0, 48, 22)
+  stroke(pen, ink, 5.0)
+  fill(pen, white)
+  patch(pen, tail, white, outline: 0.0)
+  write(pen, text, center, ink)
 }

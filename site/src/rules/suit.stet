@@ -27,6 +27,15 @@ pub fn Suit.seam(self, place: Place) -> read Seam { @seams[Int(place)] }
 pub fn Suit.at(self, spot: Spot) -> Fastening { @seams[Int(spot.place)].fastenings[spot.at] }
 pub fn Suit.broken_count(self) -> Int { @seams.sum(seam => seam.broken_count()) }
 
+pub fn Suit.greatest_strain(self) -> F64 {
+  var greatest = 0.0
+  for seam in @seams {
+    for fastening in seam.fastenings { greatest = max(greatest, fastening.strain()) }
+  }
+
+  greatest
+}
+
 // Loads one seam afresh. However hard the pull, nothing breaks until `snap_worst` is called.
 pub fn Suit.bear(edit self, place: Place, pulls: [Size]) {
   require pulls.size == place.count

@@ -2,11 +2,12 @@
 import ../rules/pose { Pose, at_ease }
 import ../shape/vector { eased }
 
-pub table Routine | label: Str {
-  duchess         | "Greet the Duchess"
-  sixpence        | "Pick up a sixpence"
-  cab             | "Hail a cab"
-  exercises       | "Morning exercises"
+// He says the `opening` as he starts, and the `boast` if he finishes with nothing broken.
+pub table Routine | label: Str           | opening: Str         | boast: Str {
+  duchess         | "Greet the Duchess"  | "Your Grace."        | "Impeccable."
+  sixpence        | "Pick up a sixpence" | "I say, a sixpence!" | "It can stay there."
+  cab             | "Hail a cab"         | "Cabbie! Cabbie!"    | "I prefer to walk."
+  exercises       | "Morning exercises"  | "And one, and two…"  | "Fit as a fiddle."
 }
 
 // He takes `seconds` to move into the pose, and then stays in it for `pause` more.

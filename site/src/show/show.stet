@@ -10,6 +10,7 @@ import ./buttons { Button, gong_center }
 import ./fuss { Fuss }
 import ./grip { Grip }
 import ./incidents { Incidents }
+import ./mood { Mood }
 import ./routine { Routine }
 
 // A routine that's under way.
@@ -23,6 +24,7 @@ pub data Show {
   lost_buttons: List<Button> = [],
   gong_rung_at: F64? = none,
   fuss: Fuss = Fuss {},
+  mood: Mood = Mood(),
 
   // The pose that he returns to when nobody is pulling him.
   held: Pose = at_ease,
@@ -34,7 +36,10 @@ pub fn Show.hold(edit self, pose: Pose) {
   @held = pose.limited()
 }
 
-pub fn Show.perform(edit self, routine: Routine) { @act = Act { routine, began: @seconds } }
+pub fn Show.perform(edit self, routine: Routine) {
+  @act = Act { routine, began: @seconds }
+  @mood.say(routine.opening)
+}
 
 // A stitch that's already holding in this thread is left as it is.
 pub fn Show.sew(edit self, spots: [Spot], thread: Thread) {
@@ -65,6 +70,7 @@ pub fn Show.tick(edit self, pulled: Pose? = none) {
   @follow_routine()
   if @man.tick(pulled else @held) is some(spot) { @react_to_snap(spot) }
   @gaps.follow(@man.suit, @man.pose, tick_seconds)
+  @mood.follow(@man, tick_seconds)
   @fly_buttons()
   @fuss.settle(tick_seconds)
 }
@@ -73,6 +79,7 @@ fn Show.react_to_snap(edit self, spot: Spot) {
   (figure, thread) = (@figure(), @man.suit.at(spot).thread)
   run = @incidents.record(spot.place, @seconds)
   @fuss.add_snap(figure, spot, thread, run)
+  @mood.startle(spot.place, run.id)
   if spot.place.has_buttons() { @lost_buttons.push(Button(figure, spot, thread)) }
 }
 
@@ -89,9 +96,14 @@ fn Show.follow_routine(edit self) {
   act = @act else return
   match act.routine.pose_at(@seconds - act.began) {
     some(pose) => @held = pose
-    none => @hold(at_ease)
+    none => {
+      if @man.suit.broken_count() == 0 { @mood.say(act.routine.boast) }
+      @hold(at_ease)
+    }
   }
 }
 
 // He breathes, so far as the waistcoat allows.
-pub fn Show.figure(self) -> Figure { Figure(@man.pose, swell: 0.012 * (@seconds * 1.8).sin()) }
+pub fn Show.figure(self) -> Figure {
+  Figure(@man.pose, swell: @mood.paunch.offset + 0.012 * (@seconds * 1.8).sin())
+}

@@ -25,3 +25,28 @@ test "a racing rip is spelled out once, and the fuss then clears" {
   show.wait(4.0)
   expect show.fuss == Fuss {}
 }
+
+test "he's ashamed while the shorts are on show, and excuses himself once the rip has stopped" {
+  var show = Show {}
+  show.hold(Pose { bow: 0.8 })
+  show.wait(1.2)
+  expect show.mood.words() is none and show.mood.shock > 0.5
+  show.wait(2.0)
+  expect show.mood.words() == "Is there a draught in here?" and show.mood.shame > 0.99
+  show.hold(at_ease)
+  show.wait(3.0)
+  expect show.mood.words() is none and show.mood.shame > 0.99
+  show.mend(:tight)
+  show.wait(2.0)
+  expect show.mood.shame < 0.01
+}
+
+test "he boasts only if a routine leaves the suit whole" {
+  is_elastic = each(true, false)
+  var show = Show {}
+  if is_elastic { show.sew(all_spots(), :elastic) }
+  show.perform(:duchess)
+  expect show.mood.words() == "Your Grace."
+  show.wait(8.2)
+  expect (show.mood.words() == "Impeccable.") == is_elastic
+}
