@@ -60,3 +60,5 @@ aside { grid-area: side; display: flex; flex-direction: column; gap: 12px; paddi
 hgroup { text-align: center }
 hgroup h1 { font-size: 2.1rem; line-height: 1.1; color: var(--primary-text) }
 hgroup p { font: italic 1rem var(--font-heading) }
+
+.toasts { --toasts-inset: 4.5rem auto auto 1.5rem }

@@ -1,4 +1,5 @@
-import ./ledger { IncidentBook }
+import widgets/toasts
+import ./ledger { Ledger }
 import ./posing { Posing }
 import ./stage { Stage }
 import ./workbench { Workbench }
@@ -13,7 +14,8 @@ view Page() {
         <p>"Sir Aubrey Bolster, in a suit one size too small"</p>
       </hgroup>
       <Workbench/>
-      <IncidentBook/>
+      <Ledger/>
     </aside>
+    <toasts.ToastList/>
   </main>
 }

@@ -17,6 +17,9 @@ const damping = 12.5
 const quickest_stitch_seconds = 0.03
 const quickest_button_seconds = 0.24
 
+// However hard it's pulled, loose thread is still too slow to race.
+const greatest_haste = 7.0
+
 pub data Gentleman {
   suit: Suit = Suit(),
   pose: Pose = Pose {},
@@ -46,6 +49,6 @@ pub fn Gentleman.tick(edit self, aim: Pose) -> Spot? {
 // The further a stitch is past its limit, the sooner it goes.
 fn seconds_to_snap(fastening: Fastening, place: Place) -> F64 {
   quickest = if place.has_buttons() { quickest_button_seconds } else { quickest_stitch_seconds }
-  overload = fastening.strain() - 1.0
-  max(fastening.thread.patience / (1.0 + 5.0 * overload), quickest)
+  haste = min(1.0 + 5.0 * (fastening.strain() - 1.0), greatest_haste)
+  max(fastening.thread.patience / haste, quickest)
 }

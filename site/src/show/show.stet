@@ -13,8 +13,8 @@ import ./incidents { Incidents }
 import ./mood { Mood }
 import ./routine { Routine }
 
-// A routine that's under way.
-pub data Act { routine: Routine, began: F64 }
+// A routine that's under way. It's spotless if nothing has been broken at any point in it.
+pub data Act { routine: Routine, began: F64, is_spotless: Bool }
 
 pub data Show {
   seconds: F64 = 0.0,
@@ -29,6 +29,9 @@ pub data Show {
   // The pose that he returns to when nobody is pulling him.
   held: Pose = at_ease,
   act: Act? = none,
+
+  // The last routine that he finished spotlessly.
+  triumph: Routine? = none,
 }
 
 pub fn Show.hold(edit self, pose: Pose) {
@@ -37,7 +40,7 @@ pub fn Show.hold(edit self, pose: Pose) {
 }
 
 pub fn Show.perform(edit self, routine: Routine) {
-  @act = Act { routine, began: @seconds }
+  @act = Act { routine, began: @seconds, is_spotless: @man.suit.broken_count() == 0 }
   @mood.say(routine.opening)
 }
 
@@ -80,6 +83,7 @@ fn Show.react_to_snap(edit self, spot: Spot) {
   run = @incidents.record(spot.place, @seconds)
   @fuss.add_snap(figure, spot, thread, run)
   @mood.startle(spot.place, run.id)
+  if edit @act is some(act) { act.is_spotless = false }
   if spot.place.has_buttons() { @lost_buttons.push(Button(figure, spot, thread)) }
 }
 
@@ -96,10 +100,15 @@ fn Show.follow_routine(edit self) {
   act = @act else return
   match act.routine.pose_at(@seconds - act.began) {
     some(pose) => @held = pose
-    none => {
-      if @man.suit.broken_count() == 0 { @mood.say(act.routine.boast) }
-      @hold(at_ease)
-    }
+    none => @finish(act)
+  }
+}
+
+fn Show.finish(edit self, act: Act) {
+  @hold(at_ease)
+  if act.is_spotless {
+    @triumph = act.routine
+    @mood.say(act.routine.boast)
   }
 }
 
