@@ -34,6 +34,7 @@ main button[type][aria-pressed=true] { background: var(--primary); color: var(--
 #gentleman.sewing { cursor: none }
 
 .tools { position: absolute; inset: auto auto 10px 10px; display: flex; gap: 4px }
+.sound { position: absolute; inset: auto 10px 10px auto }
 
 .caption {
   position: absolute;

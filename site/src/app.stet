@@ -1,11 +1,17 @@
 import widgets/toasts
 import ./ledger { Ledger }
 import ./posing { Posing }
+import ./sound
 import ./stage { Stage }
 import ./workbench { Workbench }
 
 view Page() {
-  <main class="light">
+  <main
+    class="light"
+    on.pointerdown={sound.wake()}
+    on.pointerup={sound.wake()}
+    on.keydown={sound.wake()}
+  >
     <Stage/>
     <Posing/>
     <aside>

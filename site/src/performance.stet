@@ -8,6 +8,7 @@ import ./show/grip { Grip, Handle, handle_at }
 import ./show/needle { spots_along }
 import ./show/routine { Routine }
 import ./show/show { Show }
+import ./sound
 
 pub var now = Show {}
 
@@ -101,4 +102,6 @@ pub fn advance(seconds: F64) {
     @spare_seconds -= tick_seconds
     @now.tick(pulled: pulled)
   }
+
+  for cue in replace(edit @now.cues, []) { sound.play(cue) }
 }

@@ -11,6 +11,7 @@ import ./shape/camera { Camera }
 import ./shape/vector { Vector, xy }
 import ./show/grip { handle_at }
 import ./show/show { Show }
+import ./sound { SoundButton }
 
 var camera = Camera {}
 
@@ -99,6 +100,7 @@ pub view Stage() {
       <ToolButton tool={:hand}><Icon name={icons.hand}/>"Pull"</ToolButton>
       <ToolButton tool={:needle}><Icon name={icons.spool}/>"Sew"</ToolButton>
     </div>
+    <SoundButton/>
     if performance.tool == :needle {
       <p class="caption">"Drag along a seam to sew it with {performance.thread.name} thread."</p>
     }

@@ -7,6 +7,7 @@ import ../shape/figure { Figure }
 import ../shape/gaps { Gaps }
 import ../shape/vector { xy }
 import ./buttons { Button, gong_center }
+import ./cue { Cue }
 import ./fuss { Fuss }
 import ./grip { Grip }
 import ./incidents { Incidents }
@@ -32,6 +33,9 @@ pub data Show {
 
   // The last routine that he finished spotlessly.
   triumph: Routine? = none,
+
+  // The sounds that are waiting to be played.
+  cues: List<Cue> = [],
 }
 
 pub fn Show.hold(edit self, pose: Pose) {
@@ -52,6 +56,7 @@ pub fn Show.sew(edit self, spots: [Spot], thread: Thread) {
     @man.suit.sew(spot, thread)
     @incidents.note_sewing(spot.place)
     @lost_buttons.retain(button => button.spot != spot)
+    if not @cues.has(:stitch) { @cues.push(:stitch) }
   }
 }
 
@@ -71,7 +76,9 @@ pub fn Show.aim(self, grips: [Grip]) -> Pose {
 pub fn Show.tick(edit self, pulled: Pose? = none) {
   @seconds += tick_seconds
   @follow_routine()
+  strain_before = @man.suit.greatest_strain()
   if @man.tick(pulled else @held) is some(spot) { @react_to_snap(spot) }
+  @creak_if_tighter_than(strain_before)
   @gaps.follow(@man.suit, @man.pose, tick_seconds)
   @mood.follow(@man, tick_seconds)
   @fly_buttons()
@@ -85,13 +92,27 @@ fn Show.react_to_snap(edit self, spot: Spot) {
   @mood.startle(spot.place, run.id)
   if edit @act is some(act) { act.is_spotless = false }
   if spot.place.has_buttons() { @lost_buttons.push(Button(figure, spot, thread)) }
+  @cues.push(if spot.place.has_buttons() { :pop } else { :snap(thread, run.count) })
+}
+
+// The suit creaks at each notch of the last stretch before something goes.
+fn Show.creak_if_tighter_than(edit self, before: F64) {
+  strain = @man.suit.greatest_strain()
+  if 0.6 < strain < 1.0 and (strain * 25.0).floor() > (before * 25.0).floor() {
+    @cues.push(:creak(strain))
+  }
 }
 
 fn Show.fly_buttons(edit self) {
   for edit button in @lost_buttons {
-    if button.fly(tick_seconds) == :gong {
-      @gong_rung_at = @seconds
-      @fuss.exclaim("BONNNG!", gong_center + xy(0.0, -80.0), 42.0, 0.1)
+    match button.fly(tick_seconds) {
+      some(:gong) => {
+        @gong_rung_at = @seconds
+        @fuss.exclaim("BONNNG!", gong_center + xy(0.0, -80.0), 42.0, 0.1)
+        @cues.push(:gong)
+      }
+      some(:floor) => @cues.push(:clink)
+      none => {}
     }
   }
 }

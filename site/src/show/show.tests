@@ -50,3 +50,14 @@ test "he boasts only if a routine leaves the suit whole" {
   show.wait(8.2)
   expect (show.mood.words() == "Impeccable.") == is_elastic
 }
+
+test "the suit is silent at ease, creaks as it tightens, and then each snap is heard" {
+  var show = Show {}
+  show.wait(1.0)
+  expect show.cues == []
+  show.hold(Pose { reach: 1.0 })
+  show.wait(2.0)
+  expect show.cues[0] is :creak(_)
+  expect show.cues.filter(cue => cue is :snap(_, _))
+    == List.filled_by(10, i => Cue.snap(:tight, i + 1))
+}
