@@ -22,8 +22,8 @@ main {
   background: none;
 }
 
-button:not(.ghost, .primary, [role=tab]) { background: #fffaf0; border: 1px solid var(--rule) }
-button:not(.ghost, .primary, [role=tab]):hover:enabled { border-color: var(--primary) }
+button:not(.primary, [role=tab], .toast *) { background: #fffaf0; border: 1px solid var(--rule) }
+button:not(.primary, [role=tab], .toast *):hover:enabled { border-color: var(--primary) }
 main button[type][aria-pressed=true] { background: var(--primary); color: var(--primary-foreground) }
 
 .stage { grid-area: stage; position: relative; overflow: hidden; border-radius: var(--radius) }
@@ -38,10 +38,10 @@ main button[type][aria-pressed=true] { background: var(--primary); color: var(--
 
 .caption {
   position: absolute;
-  inset: 10px 10px auto;
+  inset: 3px 10px auto;
   width: fit-content;
   margin-inline: auto;
-  padding: 4px 14px;
+  padding: 2px 14px;
   border-radius: 1rem;
   background: #23141c;
   color: #fffaf0;
@@ -50,16 +50,59 @@ main button[type][aria-pressed=true] { background: var(--primary); color: var(--
 }
 
 .posing, aside { background: var(--paper); border-radius: var(--radius) }
-.posing { grid-area: posing; display: grid; gap: 8px; padding: 10px 16px }
+.posing { grid-area: posing; display: grid; gap: 8px; padding: 10px 16px; container-type: inline-size }
 .routines { display: grid; grid-template-columns: repeat(auto-fit, minmax(9.5rem, 1fr)); gap: 8px }
 .routines button { font: 600 1.05rem var(--font-heading); white-space: nowrap }
 .sliders { display: flex; gap: 8px 20px; align-items: center }
 .sliders label { flex: 1; display: flex; gap: 8px; align-items: center; min-width: 0 }
 .sliders input { flex: 1; min-width: 0 }
 
+@container (max-width: 40rem) {
+  .sliders { gap: 10px; align-items: end }
+  .sliders label { flex-direction: column; gap: 0; align-items: stretch; text-align: center }
+  .sliders input { flex: none; width: 100% }
+}
+
 aside { grid-area: side; display: flex; flex-direction: column; gap: 12px; padding: 16px; overflow-y: auto }
 hgroup { text-align: center }
 hgroup h1 { font-size: 2.1rem; line-height: 1.1; color: var(--primary-text) }
 hgroup p { font: italic 1rem var(--font-heading) }
 
-.toasts { --toasts-inset: 4.5rem auto auto 1.5rem }
+.toast { background: #1e7040; color: #fffaf0; font: 600 1.1rem var(--font-heading) }
+.toast button { color: inherit }
+
+/* On a phone the stage stays in view, and the controls scroll under it. */
+@media (max-width: 52rem) {
+  html { scroll-padding-top: 56dvh }
+  main { display: flex; flex-direction: column; gap: 6px; height: auto; padding: 0 6px 6px }
+
+  .stage {
+    position: sticky;
+    top: 0;
+    z-index: 1;
+    height: min(54dvh, 112vw);
+    margin-inline: -6px;
+    border-radius: 0;
+    box-shadow: 0 6px #23141c;
+  }
+
+  .posing { padding: 10px }
+  .routines button { padding-inline: 4px }
+  .tools { flex-direction: column; inset: auto auto 6px 6px }
+  .sound { inset: auto 6px 6px auto }
+  aside { overflow: visible }
+}
+
+/* A phone on its side has no height to spare, so all the controls go beside the stage. */
+@media (max-height: 32rem) and (orientation: landscape) {
+  html { scroll-padding-top: 0 }
+
+  main {
+    display: grid;
+    grid-template: "stage posing" "stage side" / minmax(0, 1fr) 23rem;
+    height: auto;
+    padding: 6px;
+  }
+
+  .stage { position: sticky; top: 6px; height: calc(100dvh - 12px); margin: 0 }
+}

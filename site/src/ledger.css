@@ -11,3 +11,8 @@ section { flex: 1; display: flex; flex-direction: column; min-height: 10rem }
 .dares li > :global(svg) { flex: none; color: #a08d68 }
 .dares small { display: block; color: var(--muted-foreground) }
 .dares .won > :global(svg), .dares .won strong { color: #1e7040 }
+
+/* Where the whole page scrolls, the list doesn't need to. */
+@media (max-width: 52rem), (max-height: 46rem) {
+  section, .sheet { flex: none }
+}

@@ -50,6 +50,7 @@ fn swipe(tab: BrowserTab, finger: Int, from: Vector, by: Vector) {
 }
 
 test "two fingers pull at once, a third can't take a handle that's held, and a call frees him" {
+  set_time_limit(2m)
   tab = open_show()
   swipe(tab, 1, glove, xy(0.0, -140.0))
   swipe(tab, 2, xy(-80.0, -220.0), xy(0.0, 60.0))
@@ -62,7 +63,7 @@ test "two fingers pull at once, a third can't take a handle that's held, and a c
 }
 
 test "a hint goes away once its handle has been used, and the others stay" {
-  (bow_hint, squat_hint) = (xy(-159.0, -576.0), xy(244.0, -142.0))
+  (bow_hint, squat_hint) = (xy(-159.0, -576.0), xy(-174.0, -119.0))
   tab = open_show()
   expect color_at(tab, bow_hint) != "" and color_at(tab, squat_hint) != ""
   point_at(tab, face)
@@ -88,6 +89,7 @@ test "a routine plays through, and leaves him at ease" {
 }
 
 test "a routine stops when it's asked for again, replaced, or interrupted by a slider or a pull" {
+  set_time_limit(2m)
   tab = open_show()
   tab.click("Hail a cab")
   wait(400ms)

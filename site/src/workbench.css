@@ -1,6 +1,6 @@
 .spools { display: grid; grid-template-columns: repeat(3, 1fr); gap: 6px; padding: 0; border: 0 }
-.spools legend { margin-bottom: 6px; font: 600 1.1rem var(--font-heading) }
-.spools p { grid-column: 1 / -1; min-height: 2.7em; font-size: 0.9rem; line-height: 1.35; color: var(--muted-foreground) }
+.spools legend { margin-bottom: 0; font: 600 1.1rem var(--font-heading) }
+.spools p { grid-column: 1 / -1; font-size: 0.9rem; line-height: 1.35; color: var(--muted-foreground) }
 
 .spools label {
   position: relative;
@@ -26,6 +26,10 @@
   border-radius: 3px;
   background: repeating-linear-gradient(172deg, var(--thread) 0 3px, #0005 3px 4px) center / 15px 100% no-repeat;
 }
+
+header { display: flex; align-items: baseline; justify-content: space-between; margin-bottom: -8px }
+header h2 { font: 600 1.1rem var(--font-heading); letter-spacing: 0 }
+header small { color: var(--muted-foreground) }
 
 .seams { display: grid; gap: 7px; margin: 0; padding: 0; list-style: none }
 .seams li { display: grid; grid-template-columns: minmax(0, 1fr) auto; gap: 1px 10px; align-items: end; margin: 0 }

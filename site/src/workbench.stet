@@ -9,6 +9,7 @@ pub view Workbench() {
   live broken = performance.now.man.suit.broken_count()
 
   <Spools/>
+  <header><h2>"Seams"</h2><small>"A full bar is a stitch at its limit."</small></header>
   <ul class="seams" aria-label="Seams">
     for place in Place.all { <SeamRow place={place}/> }
   </ul>
@@ -21,9 +22,9 @@ pub view Workbench() {
 }
 
 table character_of(thread: Thread) -> Str {
-  :loose   => "Weak, and it grins, but it eases the other seams. Rips tick along."
-  :tight   => "Strong and discreet until one stitch goes. Then rips race."
-  :elastic => "Stretches furthest, but it draws the other seams tighter."
+  :loose   => "Weak, but eases the other seams. Rips tick."
+  :tight   => "Strong, until one stitch goes. Rips race."
+  :elastic => "Stretches furthest, but tightens other seams."
 }
 
 view Spools() {

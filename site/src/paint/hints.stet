@@ -27,8 +27,8 @@ pub fn draw_hint(pen: Pen, figure: Figure, handle: Handle, seconds: F64) {
 fn offset_of(handle: Handle) -> Vector {
   match handle {
     :head => xy(-165.0, 24.0)
-    :hips => xy(180.0, 84.0)
-    :hand => xy(235.0, -22.0)
+    :hips => xy(-118.0, 128.0)
+    :hand => xy(220.0, 60.0)
   }
 }
 

@@ -11,8 +11,8 @@ const button_radius = 9.0
 const launch_speed = 980.0
 const gravity = 1500.0
 
-// They bounce off the wings, so that none is lost from view.
-const left_wing = -275.0
+// They bounce off the wings, so that none is lost from view or ends up under a control.
+const left_wing = -150.0
 const right_wing = 375.0
 
 pub type Impact = floor | gong
@@ -58,7 +58,7 @@ fn Button.bounce_off_floor(edit self) -> Bool {
   is_hard = @velocity.y > 120.0
   @position.y = floor
   @velocity = if is_hard {
-    xy(@velocity.x * 0.75, @velocity.y * -0.5)
+    xy(@velocity.x * 0.55, @velocity.y * -0.5)
   } else {
     xy(@velocity.x * 0.98, 0.0)
   }

@@ -16,7 +16,7 @@ pub table Handle | hint: Str {
 pub fn Handle.position(self, figure: Figure) -> Vector {
   match self {
     :head => figure.head() + heading(figure.head_angle()) * 88.0
-    :hips => figure.trunk.at(xy(72.0, -8.0))
+    :hips => figure.trunk.at(xy(-48.0, 16.0))
     :hand => figure.hand()
   }
 }
