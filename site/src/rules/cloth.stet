@@ -2,7 +2,7 @@
 import ./pattern { Place }
 import ./pose { Pose }
 import ./seam { Fastening }
-import ./suit { Suit }
+import ./suit { Suit, same_states }
 
 // A stretch that's strongest at `center`, which goes from 0 at the seam's top to 1 at its bottom.
 data Strain { amount: F64, center: F64 }
@@ -65,7 +65,11 @@ fn relief(suit: Suit, place: Place) -> F64 {
 
 // Gives every stitch and button the load that this pose puts on it.
 pub fn pull(edit suit: Suit, pose: Pose) {
+  claim same_states(old suit, suit, none)
+
   for place in Place.all {
+    invariant same_states(old suit, suit, none)
+
     fastenings = suit.seam(place).fastenings
     stretch = stretches(suit, place, pose)
     pulls = List.filled_by(place.count, at => fastenings[at].thread.load_at(stretch[at]))

@@ -3,7 +3,7 @@ import ./cloth
 import ./pattern { Place, Spot }
 import ./pose { Pose }
 import ./seam { Fastening }
-import ./suit { Suit }
+import ./suit { Suit, same_states }
 
 // Time passes in ticks of one length, so that a rip runs the same way on every screen.
 pub const tick_seconds = 1.0 / 120.0
@@ -31,6 +31,11 @@ pub data Gentleman {
 
 // Moves him one tick toward `aim`, and returns what snapped, if anything did.
 pub fn Gentleman.tick(edit self, aim: Pose) -> Spot? {
+  claim same_states(old @suit, @suit, result)
+  claim if result is some(spot) {
+    (old @suit).at(spot).is_holding() and not @suit.at(spot).is_holding()
+  }
+
   @velocity += ((aim - @pose) * springiness - @velocity * damping) * tick_seconds
   @pose = (@pose + @velocity * tick_seconds).limited()
   cloth.pull(edit @suit, @pose)

@@ -74,6 +74,9 @@ pub fn Seam.snap(edit self, at: Size) {
   claim @fastenings.size == old @fastenings.size
   claim @fastenings[at].state == :broken
   claim every i, was in old @fastenings { i == at or @fastenings[i].state == was.state }
+  claim every i, was in old @fastenings {
+    @fastenings[i].thread == was.thread and @fastenings[i].limit == was.limit
+  }
 
   // No load is lost or made up, unless there's nothing left to take it.
   claim if @fastenings.any(it => it.is_holding()) {
@@ -168,6 +171,6 @@ spec fn are_neighbors(fastenings: [Fastening], at: Int, other: Int) -> Bool {
     }
 }
 
-pub spec fn differ_only_in_load(was: [Fastening], now: [Fastening]) -> Bool {
+spec fn differ_only_in_load(was: [Fastening], now: [Fastening]) -> Bool {
   now.size == was.size and every i, it in now { it == Fastening { ..was[i], load: it.load } }
 }

@@ -14,6 +14,9 @@ pub type Suit { pub readonly seams: List<Seam> }
   // What's broken stays broken until it's mended.
   claim every method except [sew] { nothing_healed(old self, self) }
 
+  // Only the player decides what anything is sewn with, and so what its limit is.
+  claim every method except [sew] { same_sewing(old self, self) }
+
 // The suit as the tailor delivered it.
 pub fn Suit.new() -> Suit {
   Suit { seams: Place.all.map(place => sewn(place, place.delivered_in)) }
@@ -39,6 +42,7 @@ pub fn Suit.greatest_strain(self) -> F64 {
 // Loads one seam afresh. However hard the pull, nothing breaks until `snap_worst` is called.
 pub fn Suit.bear(edit self, place: Place, pulls: [Size]) {
   require pulls.size == place.count
+  claim same_states(old self, self, none)
 
   @seams[Int(place)].bear(pulls)
 }
@@ -69,9 +73,7 @@ pub fn Suit.worst(self) -> Spot? {
 pub fn Suit.snap_worst(edit self) -> Spot? {
   claim (result is none) == is_none_past(old self, 0)
   claim if result is some(spot) { is_worst(old self, spot) and not @at(spot).is_holding() }
-  claim every spot: Spot {
-    if is_real(spot) and result != some(spot) { @at(spot).state == old @at(spot).state }
-  }
+  claim same_states(old self, self, result)
 
   spot = try @worst()
   @seams[Int(spot.place)].snap(spot.at)
@@ -128,5 +130,20 @@ spec fn only_the_worst_broke(was: Suit, now: Suit) -> Bool {
 spec fn nothing_healed(was: Suit, now: Suit) -> Bool {
   every spot: Spot {
     if is_real(spot) and was.at(spot).state == :broken { now.at(spot).state == :broken }
+  }
+}
+
+spec fn same_sewing(was: Suit, now: Suit) -> Bool {
+  every spot: Spot {
+    if is_real(spot) {
+      now.at(spot).thread == was.at(spot).thread and now.at(spot).limit == was.at(spot).limit
+    }
+  }
+}
+
+// Whether nothing has broken or been mended, apart from the one at `but_for`.
+pub spec fn same_states(was: Suit, now: Suit, but_for: Spot?) -> Bool {
+  every spot: Spot {
+    if is_real(spot) and but_for != some(spot) { now.at(spot).state == was.at(spot).state }
   }
 }
