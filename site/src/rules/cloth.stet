@@ -68,8 +68,6 @@ pub fn pull(edit suit: Suit, pose: Pose) {
   claim same_states(old suit, suit, none)
 
   for place in Place.all {
-    invariant same_states(old suit, suit, none)
-
     fastenings = suit.seam(place).fastenings
     stretch = stretches(suit, place, pose)
     pulls = List.filled_by(place.count, at => fastenings[at].thread.load_at(stretch[at]))

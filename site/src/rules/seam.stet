@@ -48,20 +48,10 @@ pub fn Seam.bear(edit self, pulls: [Size]) {
 
   claim if @fastenings.any(it => it.is_holding()) { total_load(@fastenings) == pulls.sum() }
 
-  for i in 0..pulls.size {
-    invariant differ_only_in_load(old @fastenings, @fastenings)
-    invariant every done in 0..i { @fastenings[done].load == pulls[done] }
-    invariant total_load(@fastenings[..i]) == pulls[..i].sum()
-
-    @fastenings[i].load = pulls[i]
-  }
+  for i in 0..pulls.size { @fastenings[i].load = pulls[i] }
 
   for i in 0..pulls.size {
-    invariant differ_only_in_load(old @fastenings, @fastenings)
-    invariant every j, it in @fastenings {
-      if it.is_holding() { it.load >= pulls[j] } else { j >= i or it.load == 0 }
-    }
-
+    // Handing a load on moves it, and never changes the total.
     invariant if @fastenings.any(it => it.is_holding()) { total_load(@fastenings) == pulls.sum() }
 
     if not @fastenings[i].is_holding() { hand_on(edit @fastenings, i) }

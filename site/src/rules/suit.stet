@@ -57,6 +57,7 @@ pub fn Suit.worst(self) -> Spot? {
     invariant is_worst_so_far(self, worst, furthest, index, 0)
 
     for at, fastening in @seam(place).fastenings {
+      // The search has covered the earlier seams, and this one as far as `at`.
       invariant is_worst_so_far(self, worst, furthest, index, at)
 
       if fastening.excess() > furthest {
