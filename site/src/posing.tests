@@ -34,6 +34,22 @@ test "pulling his head bows him, and he springs back to the sliders' pose when i
   expect sliders(tab) == ["0", "0", "20"] and color_at(tab, hat_when_standing) == hat_black
 }
 
+test "a pull ends when a menu opens over it, or the player takes up the needle" {
+  tab = open_show()
+  point_at(tab, face)
+  tab.pointer_down()
+  point_at(tab, xy(330.0, -100.0))
+  expect tab.value("Bow") == "100"
+  if each(true, false) {
+    tab.fire_event(canvas, "contextmenu")
+  } else {
+    tab.press_in("Sew", "enter")
+  }
+
+  point_at(tab, xy(320.0, -110.0))
+  expect tab.value("Bow") == "0"
+}
+
 test "dragging the scenery does nothing, even across him" {
   tab = open_show()
   point_at(tab, xy(-250.0, -520.0))

@@ -70,10 +70,10 @@ fn move(event: PointerEvent) {
   performance.drag(event.id, point_of(event))
 }
 
-// A button that's released over another window, or under a menu, is never reported.
+// A button that's released over another window is never reported.
 task let_go_when_interrupted {
   loop {
-    await Window.wait_for(["blur", "contextmenu"])
+    await Window.wait_for(["blur"])
     performance.let_go_of_everything()
   }
 }
@@ -93,6 +93,7 @@ pub view Stage() {
       on.pointermove={move(event)}
       on.pointerup={performance.let_go(event.id)}
       on.pointercancel={performance.let_go(event.id)}
+      on.contextmenu={performance.let_go_of_everything()}
       on.mount={await animate(element)}
     ></canvas>
     <p class="sr-only" role="status">{performance.now.mood.words() else ""}</p>

@@ -1,6 +1,6 @@
 import test_tabs { BrowserTab, wait }
 import ./helpers { color_at, open_show, strike }
-import ./rules/pattern { Place }
+import ./rules/pattern { Place, Spot }
 import ./rules/pose { Pose }
 import ./shape/figure { Figure }
 import ./shape/vector { xy }
@@ -63,3 +63,26 @@ table expected_behind(place: Place) -> Str {
   :back or :sleeve => stuffing_white
   :waistcoat       => shirt_blue
 }
+
+// How many points along the front of the stage have something lying on them.
+fn litter(tab: BrowserTab) -> Int {
+  List
+    .filled_by(54, i => color_at(tab, xy(F64(i) * 10.0 - 150.0, 24.0)))
+    .count(color => color != "")
+}
+
+test "popped buttons leave the waistcoat and lie on the floor, until they're sewn back on" {
+  set_time_limit(2m)
+  button = Figure(Pose {}).position_of(Spot { place: :waistcoat, at: 2 })
+  tab = open_show()
+  strike(tab, Pose { bow: -1.0 }, 2s)
+  strike(tab, Pose {}, 5s)
+  expect litter(tab) > 0 and is_bluish(color_at(tab, button))
+  tab.click("Tight")
+  tab.click("Resew waistcoat")
+  wait(1s)
+  expect litter(tab) == 0 and not is_bluish(color_at(tab, button))
+}
+
+// The shirt is, and a brass button isn't.
+fn is_bluish(color: Str) -> Bool { color[5..7] > color[1..3] }

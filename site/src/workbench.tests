@@ -1,5 +1,7 @@
-import test_tabs { BrowserTab, css, wait }
-import ./helpers { as_delivered, color_at, open_show, point_at, seam_reports, sliders, strike }
+import test_tabs { BrowserTab, becomes_true, css, wait }
+import ./helpers {
+  as_delivered, canvas, color_at, open_show, point_at, seam_reports, sliders, strike,
+}
 import ./rules/pattern { Spot }
 import ./rules/pose { Pose }
 import ./shape/figure { Figure }
@@ -8,14 +10,17 @@ with test_tabs
 
 const seat_bars = ".seams li:nth-child(4) .gauge > span"
 
+// The seat's gauge, with "x" for a broken stitch, "!" for a full bar and "|" for any other.
 fn seat_marks(tab: BrowserTab) -> Text {
-  List
-    .filled_by(12, at => if tab.count(css("{seat_bars}:nth-child({at + 1}).broken")) == 1 {
-      "x"
-    } else {
-      "|"
-    })
-    .join("")
+  var marks = ""
+  for at in 1..=12 {
+    classes = tab.attribute(css("{seat_bars}:nth-child({at})"), "class") else ""
+    marks.add(
+      if classes.contains("broken") { "x" } else if classes.contains("full") { "!" } else { "|" }
+    )
+  }
+
+  marks
 }
 
 test "the workbench counts a rip, and it stays until it's mended with the chosen thread" {
@@ -89,6 +94,25 @@ test "the needle sews the stitches that it's dragged over, and doesn't pull him"
   wait(1s)
   expect stitches.map(point => if is_yellow(color_at(tab, point)) { "t" } else { "l" }).join("")
     == "ttlllltttt"
+}
+
+test "the needle sews at a click, but not at a right click" {
+  tab = open_show()
+  tab.click("Sew")
+  point_at(tab, Figure(Pose {}).position_of(Spot { place: :leg, at: 4 }))
+  tab.right_click(canvas)
+  expect seam_reports(tab) == as_delivered
+  point_at(tab, Figure(Pose {}).position_of(Spot { place: :leg, at: 4 }))
+  tab.pointer_down()
+  tab.pointer_up()
+  expect seam_reports(tab)[4] == "10 of 10 holding, mixed"
+}
+
+test "while a rip ticks along, the bars at its two ends are full" {
+  tab = open_show()
+  strike(tab, Pose { bow: 0.7 }, 0s)
+  expect becomes_true(3s, () => tab.count(css("{seat_bars}.broken")) == 1)
+  expect seat_marks(tab) == "||||!x!|||||"
 }
 
 fn is_yellow(color: Str) -> Bool { color.starts_with("#ffd") }
