@@ -5,6 +5,7 @@
   <meta name="viewport" content="width=device-width, initial-scale=1">
   <title>One Bow Too Deep</title>
   <meta name="description" content="Bend a padded gentleman in a tight suit, and watch the stitches go.">
+  <link rel="icon" href="/icon.svg">
   %SCRIPTS%
   %STYLES%
 </head>
