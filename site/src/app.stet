@@ -8,7 +8,7 @@ import ./workbench { Workbench }
 view Page() {
   <main
     class="light"
-    on.pointerdown={sound.wake()}
+    on.pointerdown={if not event.touch { sound.wake() }}
     on.pointerup={sound.wake()}
     on.keydown={sound.wake()}
   >

@@ -9,12 +9,13 @@ live is_on = storage.slot("sound", true)
 
 var audio: AudioContext? = none
 
-// A browser allows sound to start only during a click or a key press.
+// A browser allows sound to start only during a click or a key press, or as a finger lifts.
 pub action wake() {
   restart if running
 
   if @audio is none and window.supports("AudioContext") { @audio = AudioContext() }
   context = @audio else return
+  if context.state == :running { return }
   await context.resume() catch _ { return }
 }
 
