@@ -10,7 +10,7 @@ import ./show/routine { Routine }
 import ./show/show { Show }
 import ./sound
 
-pub var now = Show {}
+pub var now = Show()
 
 pub type Tool = hand | needle
 
@@ -92,7 +92,7 @@ pub fn mend() { @now.mend(@thread) }
 
 pub fn start_over() {
   let_go_of_everything()
-  @now = Show {}
+  @now = Show()
 }
 
 pub fn advance(seconds: F64) {
@@ -103,5 +103,5 @@ pub fn advance(seconds: F64) {
     @now.tick(pulled: pulled)
   }
 
-  for cue in replace(edit @now.cues, []) { sound.play(cue) }
+  for cue in @now.take_cues() { sound.play(cue) }
 }

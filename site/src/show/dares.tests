@@ -1,3 +1,4 @@
+import ../rules/pattern { Spot }
 import ../rules/pose { Pose }
 import ../rules/thread { Thread }
 import ./routine { Routine }
@@ -18,7 +19,7 @@ fn met_within(edit show: Show, seconds: F64) -> List<Dare> {
 
 // The threads are for the back, the sleeve, the waistcoat, the seat and the leg.
 fn sewn_with(threads: [Thread]) -> Show {
-  var show = Show {}
+  var show = Show()
   for i, place in Place.all { show.sew(place.spots(), threads[i]) }
   show
 }
@@ -31,10 +32,10 @@ fn met_by(routine: Routine, take show: Show) -> List<Dare> {
 const savile_row: [Thread; 5] = [:elastic, :loose, :tight, :elastic, :loose]
 
 test "the routines alone win no more than a glimpse" {
-  expect met_by(:duchess, Show {}) == [:glimpse]
-  expect met_by(:sixpence, Show {}) == [:glimpse]
-  expect met_by(:exercises, Show {}) == [:glimpse]
-  expect met_by(:cab, Show {}) == []
+  expect met_by(:duchess, Show()) == [:glimpse]
+  expect met_by(:sixpence, Show()) == [:glimpse]
+  expect met_by(:exercises, Show()) == [:glimpse]
+  expect met_by(:cab, Show()) == []
 }
 
 test "the thread in the seat decides what greeting the Duchess wins" {
@@ -52,7 +53,7 @@ test "the morning exercises can be survived, but not with one thread all over" {
 }
 
 test "mending on the way doesn't count as nothing broken, and nor does stopping early" {
-  var show = Show {}
+  var show = Show()
   show.perform(:duchess)
   _ = met_within(edit show, 4.0)
   show.sew(all_spots(), :elastic)
@@ -65,7 +66,7 @@ test "mending on the way doesn't count as nothing broken, and nor does stopping 
 }
 
 test "a suit that's already torn can't triumph, even if nothing more breaks" {
-  var show = Show {}
+  var show = Show()
   show.hold(Pose { reach: 1.0 })
   _ = met_within(edit show, 2.0)
   show.sew(Place.seat.spots() + Place.back.spots(), :elastic)
@@ -75,7 +76,7 @@ test "a suit that's already torn can't triumph, even if nothing more breaks" {
 }
 
 test "leaning back rings the gong, and two hard poses leave him in rags" {
-  var show = Show {}
+  var show = Show()
   show.hold(Pose { bow: -1.0 })
   expect met_within(edit show, 3.0) == [:gong]
   show.hold(Pose { bow: 1.0, squat: 1.0, reach: 1.0 })
@@ -83,7 +84,7 @@ test "leaning back rings the gong, and two hard poses leave him in rags" {
 }
 
 test "a player who eases off after each snap keeps the seat ticking for four seconds" {
-  var show = Show {}
+  var show = Show()
   for _ in 0..200 {
     since_snap = show.seconds - (show.incidents.runs.first()?.ended else -1.0)
     bow = 0.68 + 0.025 * F64(show.man.suit.broken_count())
@@ -92,4 +93,69 @@ test "a player who eases off after each snap keeps the seat ticking for four sec
   }
 
   expect Dare.suspense.is_met(show)
+}
+
+// How many stitches were broken at one moment.
+data Tears { back: Int, trousers: Int }
+
+fn tears_in(show: Show) -> Tears {
+  Tears { back: broken_in(show, :back), trousers: broken_in(show, :seat) + broken_in(show, :leg) }
+}
+
+// Whether the back has ever gone from whole to all broken, with the trousers whole at every moment
+// from its first snap to its last.
+fn has_ripped_over_whole_trousers(history: [Tears]) -> Bool {
+  for last, tears in history {
+    if tears.back < 12 { continue }
+    whole = history[..last].find_last_where(it => it.back == 0) else panic("a suit starts whole")
+    if history[whole + 1..=last].all(it => it.trousers == 0) { return true }
+  }
+
+  false
+}
+
+table Strain | pose: Pose {
+  bow        | Pose { bow: 1.0 }
+  squat      | Pose { squat: 1.0 }
+  stretch    | Pose { bow: -1.0, reach: 1.0 }
+}
+
+type UpToTwelve = Int where 1 <= it <= 12
+
+type Repair = nothing | seam(Place, Thread) | stitch(Place, UpToTwelve) | trousers | everything
+
+// The player bends him until so many have snapped, or for two seconds, and then makes a repair.
+data Turn { strain: Strain, snaps: UpToTwelve, repair: Repair }
+
+fn Repair.make(self, edit show: Show) {
+  match self {
+    :nothing => {}
+    :seam(place, thread) => show.sew(place.spots(), thread)
+    :stitch(place, number) => show.sew([Spot { place, at: number % place.count }], :tight)
+    :trousers => show.sew(Place.seat.spots() + Place.leg.spots(), :elastic)
+    :everything => show.mend(:tight)
+  }
+}
+
+test "in any play, the back's dare is won just when it has ripped over whole trousers" (
+  back: Thread,
+  seat: Thread,
+  turns: [Turn; 6],
+) {
+  var show = sewn_with([back, :tight, :tight, seat, :tight])
+  var history: List<Tears> = [tears_in(show)]
+  for turn in turns {
+    show.hold(turn.strain.pose)
+    enough = show.man.suit.broken_count() + turn.snaps
+    for _ in 0..240 {
+      show.tick()
+      if history.last() != tears_in(show) { history.push(tears_in(show)) }
+      expect Dare.stuffed.is_met(show) == has_ripped_over_whole_trousers(history)
+      if show.man.suit.broken_count() == enough { break }
+    }
+
+    turn.repair.make(edit show)
+    history.push(tears_in(show))
+    expect Dare.stuffed.is_met(show) == has_ripped_over_whole_trousers(history)
+  }
 }

@@ -8,6 +8,7 @@ import ../shape/gaps { Gaps }
 import ../shape/vector { xy }
 import ./buttons { Button, gong_center }
 import ./cue { Cue }
+import ./dares { Dare }
 import ./fuss { Fuss }
 import ./grip { Grip }
 import ./incidents { Incidents }
@@ -17,25 +18,35 @@ import ./routine { Routine }
 // A routine that's under way. It's spotless if nothing has been broken at any point in it.
 pub data Act { routine: Routine, began: F64, is_spotless: Bool }
 
-pub data Show {
-  seconds: F64 = 0.0,
-  man: Gentleman = Gentleman {},
-  gaps: Gaps = Gaps(),
-  incidents: Incidents = Incidents(),
-  lost_buttons: List<Button> = [],
-  gong_rung_at: F64? = none,
-  fuss: Fuss = Fuss {},
-  mood: Mood = Mood(),
+pub type Show {
+  pub readonly seconds: F64 = 0.0,
+  pub readonly man: Gentleman = Gentleman {},
+  pub readonly gaps: Gaps = Gaps(),
+  pub readonly incidents: Incidents = Incidents(),
+  pub readonly lost_buttons: List<Button> = [],
+  pub readonly gong_rung_at: F64? = none,
+  pub readonly fuss: Fuss = Fuss {},
+  pub readonly mood: Mood = Mood(),
 
   // The pose that he returns to when nobody is pulling him.
-  held: Pose = at_ease,
-  act: Act? = none,
+  pub readonly held: Pose = at_ease,
+  pub readonly act: Act? = none,
 
   // The last routine that he finished spotlessly.
-  triumph: Routine? = none,
+  pub readonly triumph: Routine? = none,
 
   // The sounds that are waiting to be played.
-  cues: List<Cue> = [],
+  pub readonly cues: List<Cue> = [],
+}
+  // A dare is won only by what happens as time passes, and so never by sewing or mending.
+  claim every pub method except [tick] {
+    every dare: Dare { if dare.is_met(self) { dare.is_met(old self) } }
+  }
+
+pub fn Show.new() -> Show {
+  claim every dare: Dare { not dare.is_met(result) }
+
+  Show {}
 }
 
 pub fn Show.hold(edit self, pose: Pose) {
@@ -64,6 +75,8 @@ pub fn Show.sew(edit self, spots: [Spot], thread: Thread) {
 pub fn Show.mend(edit self, thread: Thread) {
   @sew(all_spots().filter(spot => not @man.suit.at(spot).is_holding()), thread)
 }
+
+pub fn Show.take_cues(edit self) -> List<Cue> { replace(edit @cues, []) }
 
 // The pose that he's trying to take.
 pub fn Show.aim(self, grips: [Grip]) -> Pose {

@@ -4,7 +4,7 @@ fn Show.wait(edit self, seconds: F64) {
 }
 
 test "each button is on the waistcoat or on the floor, and never both" {
-  var show = Show {}
+  var show = Show()
   show.hold(Pose { bow: -1.0 })
   show.wait(3.0)
   show.hold(at_ease)
@@ -17,7 +17,7 @@ test "each button is on the waistcoat or on the floor, and never both" {
 }
 
 test "a racing rip is spelled out once, and the fuss then clears" {
-  var show = Show {}
+  var show = Show()
   show.hold(Pose { reach: 1.0 })
   show.wait(0.9)
   expect show.fuss.words.count(word => word.text == "RRRRIP!") == 1
@@ -27,7 +27,7 @@ test "a racing rip is spelled out once, and the fuss then clears" {
 }
 
 test "he's ashamed while the shorts are on show, and excuses himself once the rip has stopped" {
-  var show = Show {}
+  var show = Show()
   show.hold(Pose { bow: 0.8 })
   show.wait(1.2)
   expect show.mood.words() is none and show.mood.shock > 0.5
@@ -43,7 +43,7 @@ test "he's ashamed while the shorts are on show, and excuses himself once the ri
 
 test "he boasts only if a routine leaves the suit whole" {
   is_elastic = each(true, false)
-  var show = Show {}
+  var show = Show()
   if is_elastic { show.sew(all_spots(), :elastic) }
   show.perform(:duchess)
   expect show.mood.words() == "Your Grace."
@@ -52,7 +52,7 @@ test "he boasts only if a routine leaves the suit whole" {
 }
 
 test "the suit is silent at ease, creaks as it tightens, and then each snap is heard" {
-  var show = Show {}
+  var show = Show()
   show.wait(1.0)
   expect show.cues == []
   show.hold(Pose { reach: 1.0 })
