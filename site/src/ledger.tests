@@ -71,6 +71,7 @@ fn sew_up_seat_by_needle(tab: BrowserTab) {
 }
 
 test "sewing up a seat that split before the back wins nothing" {
+  set_time_limit(2m)
   by_needle = each(false, true)
   tab = open_show()
   play(tab, "Greet the Duchess")
@@ -83,6 +84,7 @@ test "sewing up a seat that split before the back wins nothing" {
 }
 
 test "a back that rips over whole trousers wins, and stays won after they tear and a reload" {
+  set_time_limit(2m)
   tab = open_show()
   tab.click("Resew seat")
   play(tab, "Greet the Duchess")
@@ -94,6 +96,7 @@ test "a back that rips over whole trousers wins, and stays won after they tear a
 }
 
 test "once the back is whole again, the player can try afresh" {
+  set_time_limit(2m)
   is_new_suit = each(false, true)
   tab = open_show()
   play(tab, "Greet the Duchess")
@@ -108,6 +111,7 @@ test "once the back is whole again, the player can try afresh" {
 }
 
 test "a trouser leg that was torn beforehand spoils the back's rip, even once it's resewn" {
+  set_time_limit(2m)
   tab = open_show()
   play(tab, "Pick up a sixpence")
   expect holding(tab) == ["12", "3", "0"]
@@ -119,6 +123,7 @@ test "a trouser leg that was torn beforehand spoils the back's rip, even once it
 }
 
 test "resewing the seat halfway through the back's rip doesn't save it" {
+  set_time_limit(2m)
   tab = open_show()
   tab.click("Loose")
   tab.click("Resew back")

@@ -36,6 +36,11 @@ pub fn Gentleman.tick(edit self, aim: Pose) -> Spot? {
     (old @suit).at(spot).is_holding() and not @suit.at(spot).is_holding()
   }
 
+  claim every place: Place {
+    @suit.seam(place).broken_count()
+      == (old @suit).seam(place).broken_count() + Int(result?.place == some(place))
+  }
+
   @velocity += ((aim - @pose) * springiness - @velocity * damping) * tick_seconds
   @pose = (@pose + @velocity * tick_seconds).limited()
   cloth.pull(edit @suit, @pose)

@@ -63,6 +63,7 @@ pub fn Seam.snap(edit self, at: Size) {
   require at < @fastenings.size
   claim @fastenings.size == old @fastenings.size
   claim @fastenings[at].state == :broken
+  claim @broken_count() == old @broken_count() + Int(old @fastenings[at].is_holding())
   claim every i, was in old @fastenings { i == at or @fastenings[i].state == was.state }
   claim every i, was in old @fastenings {
     @fastenings[i].thread == was.thread and @fastenings[i].limit == was.limit
@@ -92,6 +93,7 @@ pub fn Seam.sew(edit self, at: Size, thread: Thread, limit: Size) {
   claim @fastenings.size == old @fastenings.size
   claim @fastenings[at] == Fastening { thread, limit }
   claim every i, was in old @fastenings { i == at or @fastenings[i] == was }
+  claim @broken_count() <= old @broken_count()
 
   @fastenings[at] = Fastening { thread, limit }
 }

@@ -1,6 +1,6 @@
 // The whole suit, and the rules about what may break. Other files can read a suit, but they can
 // change one only through the methods here.
-import ./pattern { Place, Spot, limit_of }
+import ./pattern { Place, Spot, all_spots, limit_of }
 import ./seam { Fastening, Seam }
 import ./thread { Thread }
 
@@ -28,7 +28,13 @@ fn sewn(place: Place, thread: Thread) -> Seam {
 
 pub fn Suit.seam(self, place: Place) -> read Seam { @seams[Int(place)] }
 pub fn Suit.at(self, spot: Spot) -> Fastening { @seams[Int(spot.place)].fastenings[spot.at] }
-pub fn Suit.broken_count(self) -> Int { @seams.sum(seam => seam.broken_count()) }
+
+pub fn Suit.broken_count(self) -> Int {
+  claim result <= all_spots().size
+
+  prove every place: Place { @seam(place).broken_count() <= place.count }
+  @seams.sum(seam => seam.broken_count())
+}
 
 pub fn Suit.greatest_strain(self) -> F64 {
   var greatest = 0.0
@@ -75,6 +81,10 @@ pub fn Suit.snap_worst(edit self) -> Spot? {
   claim (result is none) == is_none_past(old self, 0)
   claim if result is some(spot) { is_worst(old self, spot) and not @at(spot).is_holding() }
   claim same_states(old self, self, result)
+  claim every place: Place {
+    @seam(place).broken_count()
+      == (old self).seam(place).broken_count() + Int(result?.place == some(place))
+  }
 
   spot = try @worst()
   @seams[Int(spot.place)].snap(spot.at)
@@ -87,6 +97,10 @@ pub fn Suit.sew(edit self, spot: Spot, thread: Thread) {
   claim @at(spot).is_holding() and @at(spot).thread == thread
   claim every other: Spot {
     if is_real(other) and other != spot { @at(other) == old @at(other) }
+  }
+
+  claim every place: Place {
+    @seam(place).broken_count() <= (old self).seam(place).broken_count()
   }
 
   @seams[Int(spot.place)].sew(spot.at, thread, limit_of(spot, thread))

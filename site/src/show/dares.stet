@@ -23,8 +23,7 @@ pub fn Dare.is_met(self, show: Show) -> Bool {
     :gong => show.gong_rung_at is not none
     :zipper =>
       runs.any(run => run.place == :seat and run.count == Place.seat.count and run.is_racing())
-    :stuffed => broken_in(show, :back) == Place.back.count
-      and broken_in(show, :seat) + broken_in(show, :leg) == 0
+    :stuffed => show.attempt == :won
     :suspense => runs.any(run => run.seconds() >= 4.0)
     :duchess => show.triumph == :duchess
     :rags => show.man.suit.broken_count() == all_spots().size

@@ -95,6 +95,54 @@ test "a player who eases off after each snap keeps the seat ticking for four sec
   expect Dare.suspense.is_met(show)
 }
 
+// Bows and stretches until this many stitches are broken in the back.
+fn rip_back_to(edit show: Show, broken: Int) {
+  show.hold(Pose { bow: 1.0, reach: 1.0 })
+  for _ in 0..1200 {
+    if broken_in(show, :back) < broken { show.tick() }
+  }
+
+  expect broken_in(show, :back) == broken
+}
+
+test "mending all but one stitch of the back doesn't start a new attempt" {
+  var show = Show()
+  show.perform(:duchess)
+  expect met_within(edit show, 10.0) == [:glimpse] and broken_in(show, :back) == 12
+  show.sew(Place.seat.spots(), :elastic)
+  show.sew(Place.back.spots()[1..], :tight)
+  rip_back_to(edit show, 12)
+  expect tears_in(show).trousers == 0 and not Dare.stuffed.is_met(show)
+}
+
+test "trousers that tear partway through an attempt spoil it, though they're mended" {
+  var show = sewn_with([:loose, :tight, :tight, :elastic, :tight])
+  rip_back_to(edit show, 2)
+  expect tears_in(show).trousers == 0
+  show.hold(Pose { squat: 1.0 })
+  _ = met_within(edit show, 3.0)
+  expect tears_in(show).back < 12 and tears_in(show).trousers > 0
+  show.hold(Pose {})
+  _ = met_within(edit show, 2.0)
+  show.sew(Place.seat.spots() + Place.leg.spots(), :elastic)
+  rip_back_to(edit show, 12)
+  expect tears_in(show).trousers == 0 and not Dare.stuffed.is_met(show)
+}
+
+test "a torn sleeve, lost buttons and a partly mended back don't spoil an attempt" {
+  var show = sewn_with([:loose, :tight, :tight, :elastic, :tight])
+  show.hold(Pose { bow: -1.0, reach: 1.0 })
+  _ = met_within(edit show, 3.0)
+  expect broken_in(show, :sleeve) == 10 and broken_in(show, :waistcoat) == 5
+  rip_back_to(edit show, 8)
+  show.sew(Place.back.spots()[4..7], :loose)
+  expect broken_in(show, :back) == 5
+  rip_back_to(edit show, 11)
+  expect not Dare.stuffed.is_met(show)
+  rip_back_to(edit show, 12)
+  expect Dare.stuffed.is_met(show)
+}
+
 // How many stitches were broken at one moment.
 data Tears { back: Int, trousers: Int }
 

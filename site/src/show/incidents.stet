@@ -62,6 +62,11 @@ pub fn Incidents.record(edit self, place: Place, now: F64) -> Run {
 
 // Sewing a seam ends its run, so that no run counts the same stitch twice.
 pub fn Incidents.note_sewing(edit self, place: Place) {
+  claim @runs.size == old @runs.size
+  claim every i, run in @runs {
+    identical(run, Run { ..(old @runs)[i], is_resewn: run.is_resewn })
+  }
+
   for edit run in @runs {
     if run.place == place { run.is_resewn = true }
   }

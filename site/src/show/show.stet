@@ -1,17 +1,19 @@
 // Everything on the stage that moves, as one value.
 import ../rules/gentleman { Gentleman, tick_seconds }
-import ../rules/pattern { Spot, all_spots }
+import ../rules/pattern { Place, Spot, all_spots }
 import ../rules/pose { Pose, at_ease }
+import ../rules/suit { Suit }
 import ../rules/thread { Thread }
 import ../shape/figure { Figure }
 import ../shape/gaps { Gaps }
 import ../shape/vector { xy }
+import ./attempt { Attempt }
 import ./buttons { Button, gong_center }
 import ./cue { Cue }
 import ./dares { Dare }
 import ./fuss { Fuss }
 import ./grip { Grip }
-import ./incidents { Incidents }
+import ./incidents { Incidents, Run }
 import ./mood { Mood }
 import ./routine { Routine }
 
@@ -35,13 +37,25 @@ pub type Show {
   // The last routine that he finished spotlessly.
   pub readonly triumph: Routine? = none,
 
+  // How the player is getting on with ripping the back while the trousers hold.
+  pub readonly attempt: Attempt = :idle,
+
   // The sounds that are waiting to be played.
   pub readonly cues: List<Cue> = [],
 }
   // A dare is won only by what happens as time passes, and so never by sewing or mending.
   claim every pub method except [tick] {
-    every dare: Dare { if dare.is_met(self) { dare.is_met(old self) } }
+    every dare: Dare {
+      if dare.is_met(self) { dare.is_met(old self) }
+    }
   }
+
+  // The trousers are whole at every moment of an unspoiled attempt, and sewing can't save a
+  // spoiled one.
+  claim if @attempt == :clean {
+    are_trousers_whole(@man.suit) and torn_in_back(@man.suit) < 12
+  }
+  claim every pub method except [tick] { @attempt == old @attempt }
 
 pub fn Show.new() -> Show {
   claim every dare: Dare { not dare.is_met(result) }
@@ -62,6 +76,15 @@ pub fn Show.perform(edit self, routine: Routine) {
 // A stitch that's already holding in this thread is left as it is.
 pub fn Show.sew(edit self, spots: [Spot], thread: Thread) {
   for spot in spots {
+    invariant every place: Place {
+      @man.suit.seam(place).broken_count() <= (old @man.suit).seam(place).broken_count()
+    }
+
+    invariant @incidents.runs.size == (old @incidents).runs.size
+    invariant every i, run in @incidents.runs {
+      identical(run, Run { ..(old @incidents).runs[i], is_resewn: run.is_resewn })
+    }
+
     fastening = @man.suit.at(spot)
     if fastening.is_holding() and fastening.thread == thread { continue }
     @man.suit.sew(spot, thread)
@@ -87,10 +110,25 @@ pub fn Show.aim(self, grips: [Grip]) -> Pose {
 
 // Moves everything on by one tick. `pulled` is where he's being pulled to, if he is.
 pub fn Show.tick(edit self, pulled: Pose? = none) {
+  // An attempt begins at the first snap in a whole back, and any tear in the trousers spoils it.
+  claim if @attempt != :won {
+    has_begun = torn_in_back(old @man.suit) == 0 and torn_in_back(@man.suit) > 0
+    (@attempt == :clean)
+      == ((has_begun or old @attempt == :clean) and are_trousers_whole(@man.suit))
+  }
+
+  // An unspoiled one is won when all of the back is broken, and then stays won.
+  claim Dare.stuffed.is_met(self)
+    == (Dare.stuffed.is_met(old self) or (old @attempt == :clean and torn_in_back(@man.suit) == 12))
+
   @seconds += tick_seconds
   @follow_routine()
   strain_before = @man.suit.greatest_strain()
-  if @man.tick(pulled else @held) is some(spot) { @react_to_snap(spot) }
+  if @man.tick(pulled else @held) is some(spot) {
+    @attempt = @attempt.after_snap(spot.place, @man.suit)
+    @react_to_snap(spot)
+  }
+
   @creak_if_tighter_than(strain_before)
   @gaps.follow(@man.suit, @man.pose, tick_seconds)
   @mood.follow(@man, tick_seconds)
@@ -149,4 +187,10 @@ fn Show.finish(edit self, act: Act) {
 // He breathes, so far as the waistcoat allows.
 pub fn Show.figure(self) -> Figure {
   Figure(@man.pose, swell: @mood.paunch.offset + 0.012 * (@seconds * 1.8).sin())
+}
+
+spec fn torn_in_back(suit: Suit) -> Int { suit.seam(:back).broken_count() }
+
+spec fn are_trousers_whole(suit: Suit) -> Bool {
+  suit.seam(:seat).broken_count() == 0 and suit.seam(:leg).broken_count() == 0
 }
