@@ -42,17 +42,18 @@ pub fn Seam.steps_to_holders(self, at: Size) -> (Int, Int) {
 pub fn Seam.bear(edit self, pulls: [Size]) {
   require pulls.size == @fastenings.size
   claim differ_only_in_load(old @fastenings, @fastenings)
-  claim every i, it in @fastenings {
-    if it.is_holding() { it.load >= pulls[i] }
-  }
+  claim @carries(pulls)
 
-  claim if @fastenings.any(it => it.is_holding()) { total_load(@fastenings) == pulls.sum() }
+  // So one with no broken neighbor carries just its own pull.
+  claim every i, it in @fastenings {
+    if it.is_holding() and not is_beside_a_rip(@fastenings, i) { it.load == pulls[i] }
+  }
 
   for i in 0..pulls.size { @fastenings[i].load = pulls[i] }
 
   for i in 0..pulls.size {
-    // Handing a load on moves it, and never changes the total.
-    invariant if @fastenings.any(it => it.is_holding()) { total_load(@fastenings) == pulls.sum() }
+    // Handing a load on never changes the total, or takes any of it past one that holds.
+    invariant shares_out(@fastenings, pulls)
 
     if not @fastenings[i].is_holding() { hand_on(edit @fastenings, i) }
   }
@@ -83,6 +84,10 @@ pub fn Seam.snap(edit self, at: Size) {
     }
   }
 
+  claim every pulls: List<Size> {
+    if (old self).carries(pulls) { @carries(pulls) }
+  }
+
   @fastenings[at].state = :broken
   hand_on(edit @fastenings, at)
 }
@@ -111,6 +116,14 @@ fn hand_on(edit fastenings: List<Fastening>, from: Size) {
     i == from
       or fastenings[i].load == was.load
       or (fastenings[i].load > was.load and are_neighbors(old fastenings, from, i))
+  }
+
+  // None of it gets past one that holds.
+  claim every i, it in fastenings {
+    if it.is_holding() {
+      total_load(fastenings[..i]) <= total_load((old fastenings)[..i])
+        and total_load(fastenings[i + 1..]) <= total_load((old fastenings)[i + 1..])
+    }
   }
 
   load = fastenings[from].load
@@ -150,6 +163,27 @@ fn holder_after(fastenings: [Fastening], at: Size) -> Size? {
   }
 
   none
+}
+
+// Whether the loads come from these pulls. Each one that holds takes its own, and nothing is lost
+// or made up. Neither side of it carries more than was pulled on that side, so no load has got past
+// it, and the pull at a broken one can only have gone to the nearest that hold.
+pub spec fn Seam.carries(self, pulls: [Size]) -> Bool { shares_out(@fastenings, pulls) }
+
+spec fn shares_out(fastenings: [Fastening], pulls: [Size]) -> Bool {
+  pulls.size == fastenings.size and every i, it in fastenings {
+    if it.is_holding() {
+      it.load >= pulls[i]
+        and total_load(fastenings) == pulls.sum()
+        and total_load(fastenings[..i]) <= pulls[..i].sum()
+        and total_load(fastenings[i + 1..]) <= pulls[i + 1..].sum()
+    }
+  }
+}
+
+spec fn is_beside_a_rip(fastenings: [Fastening], at: Int) -> Bool {
+  fastenings.get(at - 1)?.state == some(State.broken)
+    or fastenings.get(at + 1)?.state == some(State.broken)
 }
 
 spec fn total_load(fastenings: [Fastening]) -> Int { fastenings.sum(it => it.load) }

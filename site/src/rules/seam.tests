@@ -29,6 +29,13 @@ test "a stitch at the end hands everything to its one neighbor" {
   expect loads(seam) == [0, 0, 0]
 }
 
+test "when the pull changes, each rip's load still stops at the nearest that hold" {
+  var seam = loaded([0, 0, 0, 0, 0, 0, 0, 0])
+  for at in [0, 3, 4, 6] { seam.snap(at) }
+  seam.bear([7, 10, 20, 30, 90, 40, 50, 60])
+  expect loads(seam) == [0, 10 + 7, 20 + 20 + 30, 0, 0, 40 + 10 + 60 + 25, 0, 60 + 25]
+}
+
 test "a mended stitch takes its own load back" {
   var seam = loaded([10, 20, 30])
   seam.snap(1)
