@@ -37,6 +37,10 @@ test "the workbench counts a rip, and it stays until it's mended with the chosen
   expect seam_reports(tab)[0] == "12 of 12 holding, tight" and tab.is_disabled("Nothing to mend")
 }
 
+test "the workbench lists the seams in the order that settles a tie" {
+  expect open_show().texts(css(".seams strong")) == Place.all.map(place => "{place.label}")
+}
+
 test "with the seat resewn in elastic, the back gives next" {
   tab = open_show()
   tab.click("Resew seat")

@@ -8,7 +8,7 @@ pub type Suit { pub readonly seams: List<Seam> }
   claim @seams.size == Place.all.size
   claim every place: Place { @seams[Int(place)].fastenings.size == place.count }
 
-  // Whatever breaks was past its own limit, and nothing else was further past.
+  // Whatever breaks was past its own limit, nothing else was further past, and it won any tie.
   claim every method { only_the_worst_broke(old self, self) }
 
   // What's broken stays broken until it's mended.
@@ -119,18 +119,32 @@ spec fn is_worst(suit: Suit, spot: Spot) -> Bool {
     and suit.at(spot).state == :holding
     and suit.at(spot).load > suit.at(spot).limit
     and is_none_past(suit, suit.at(spot).load - suit.at(spot).limit)
+    and wins_any_tie(suit, spot)
+}
+
+// Whether all that come before it in the pattern are less far past their limits.
+spec fn wins_any_tie(suit: Suit, spot: Spot) -> Bool {
+  is_real(spot) and every other: Spot {
+    if is_real(other) and comes_before(other, Int(spot.place), spot.at) {
+      suit.at(other).load - suit.at(other).limit < suit.at(spot).load - suit.at(spot).limit
+    }
+  }
+}
+
+// Whether it comes before number `at` of seam number `index`.
+spec fn comes_before(spot: Spot, index: Int, at: Int) -> Bool {
+  Int(spot.place) < index or (Int(spot.place) == index and spot.at < at)
 }
 
 // Whether `worst` is right for the spots that come before number `at` of seam number `index`.
 spec fn is_worst_so_far(suit: Suit, worst: Spot?, furthest: Int, index: Int, at: Int) -> Bool {
   is_measured = match worst {
-    some(spot) => is_real(spot) and furthest > 0 and furthest == suit.at(spot).excess()
+    some(spot) => wins_any_tie(suit, spot) and furthest > 0 and furthest == suit.at(spot).excess()
     none => furthest == 0
   }
 
   is_measured and every spot: Spot {
-    is_seen = Int(spot.place) < index or (Int(spot.place) == index and spot.at < at)
-    if is_real(spot) and is_seen { suit.at(spot).excess() <= furthest }
+    if is_real(spot) and comes_before(spot, index, at) { suit.at(spot).excess() <= furthest }
   }
 }
 

@@ -39,6 +39,15 @@ test "of two that are equally far past, one goes at a time" {
   expect suit.snap_worst() == button and suit.broken_count() == 1
 }
 
+test "when all are equally far past, the first seam's top stitch goes first" {
+  var suit = Suit()
+  for place in Place.all {
+    suit.bear(place, suit.seam(place).fastenings.map(it => it.limit + 5))
+  }
+
+  expect suit.snap_worst() == Spot { place: :back, at: 0 }
+}
+
 test "a broken stitch stays broken when the pull is gone, until it's sewn" {
   var suit = Suit()
   overload(edit suit, seat_stitch, 1)
