@@ -2,7 +2,7 @@
 import ./pattern { Place }
 import ./pose { Pose }
 import ./seam { Fastening }
-import ./suit { Suit, same_states }
+import ./suit { Suit, same_sewing, same_states }
 
 // A stretch that's strongest at `center`, which goes from 0 at the seam's top to 1 at its bottom.
 data Strain { amount: F64, center: F64 }
@@ -63,14 +63,24 @@ fn relief(suit: Suit, place: Place) -> F64 {
   1.0 / (1.0 + F64(suit.seam(place).broken_count()) / F64(place.count))
 }
 
+// The cloth's pull at each stitch of a seam, before the broken ones hand theirs on.
+pub fn pulls_on(suit: Suit, place: Place, pose: Pose) -> List<Size> {
+  fastenings = suit.seam(place).fastenings
+  stretch = stretches(suit, place, pose)
+  List.filled_by(place.count, at => fastenings[at].thread.load_at(stretch[at]))
+}
+
 // Gives every stitch and button the load that this pose puts on it.
 pub fn pull(edit suit: Suit, pose: Pose) {
-  claim same_states(old suit, suit, none)
+  claim same_states(old suit, suit, none) and same_sewing(old suit, suit)
+  claim every place: Place { suit.seam(place).carries(pulls_on(old suit, place, pose)) }
 
-  for place in Place.all {
-    fastenings = suit.seam(place).fastenings
-    stretch = stretches(suit, place, pose)
-    pulls = List.filled_by(place.count, at => fastenings[at].thread.load_at(stretch[at]))
-    suit.bear(place, pulls)
-  }
+  pulls = Place.all.map(place => pulls_on(suit, place, pose))
+  for index, place in Place.all { suit.bear(place, pulls[index]) }
+}
+
+// The suit as this pose loads it, before anything has had time to snap.
+pub fn pulled(take suit: Suit, pose: Pose) -> Suit {
+  pull(edit suit, pose)
+  suit
 }

@@ -3,7 +3,7 @@ import ./cloth
 import ./pattern { Place, Spot }
 import ./pose { Pose }
 import ./seam { Fastening }
-import ./suit { Suit, same_states }
+import ./suit { Suit, nothing_healed, only_the_worst_broke, same_sewing, same_states }
 
 // Time passes in ticks of one length, so that a rip runs the same way on every screen.
 pub const tick_seconds = 1.0 / 120.0
@@ -31,6 +31,7 @@ pub data Gentleman {
 
 // Moves him one tick toward `aim`, and returns what snapped, if anything did.
 pub fn Gentleman.tick(edit self, aim: Pose) -> Spot? {
+  claim keeps_the_rules(old self, self)
   claim same_states(old @suit, @suit, result)
   claim if result is some(spot) {
     (old @suit).at(spot).is_holding() and not @suit.at(spot).is_holding()
@@ -61,4 +62,15 @@ fn seconds_to_snap(fastening: Fastening, place: Place) -> F64 {
   quickest = if place.has_buttons() { quickest_button_seconds } else { quickest_stitch_seconds }
   haste = min(1.0 + 5.0 * (fastening.strain() - 1.0), greatest_haste)
   max(fastening.thread.patience / haste, quickest)
+}
+
+// What one tick may do to the suit. It's loaded for his new pose, and only the worst under that
+// load may break. Nothing heals or changes its thread, and the loads that are left are that pose's.
+pub spec fn keeps_the_rules(was: Gentleman, now: Gentleman) -> Bool {
+  only_the_worst_broke(cloth.pulled(was.suit, now.pose), now.suit)
+    and nothing_healed(was.suit, now.suit)
+    and same_sewing(was.suit, now.suit)
+    and every place: Place {
+      now.suit.seam(place).carries(cloth.pulls_on(was.suit, place, now.pose))
+    }
 }

@@ -49,6 +49,8 @@ pub fn Suit.greatest_strain(self) -> F64 {
 pub fn Suit.bear(edit self, place: Place, pulls: [Size]) {
   require pulls.size == place.count
   claim same_states(old self, self, none)
+  claim @seam(place).carries(pulls)
+  claim every other: Place { other == place or @seam(other) == (old self).seam(other) }
 
   @seams[Int(place)].bear(pulls)
 }
@@ -86,6 +88,12 @@ pub fn Suit.snap_worst(edit self) -> Spot? {
       == (old self).seam(place).broken_count() + Int(result?.place == some(place))
   }
 
+  claim every place: Place {
+    every pulls: List<Size> {
+      if (old self).seam(place).carries(pulls) { @seam(place).carries(pulls) }
+    }
+  }
+
   spot = try @worst()
   @seams[Int(spot.place)].snap(spot.at)
   spot
@@ -106,15 +114,15 @@ pub fn Suit.sew(edit self, spot: Spot, thread: Thread) {
   @seams[Int(spot.place)].sew(spot.at, thread, limit_of(spot, thread))
 }
 
-spec fn is_real(spot: Spot) -> Bool { spot.at < spot.place.count }
+pub spec fn is_real(spot: Spot) -> Bool { spot.at < spot.place.count }
 
-spec fn is_none_past(suit: Suit, margin: Int) -> Bool {
+pub spec fn is_none_past(suit: Suit, margin: Int) -> Bool {
   every spot: Spot {
     if is_real(spot) { suit.at(spot).load <= suit.at(spot).limit + margin }
   }
 }
 
-spec fn is_worst(suit: Suit, spot: Spot) -> Bool {
+pub spec fn is_worst(suit: Suit, spot: Spot) -> Bool {
   is_real(spot)
     and suit.at(spot).state == :holding
     and suit.at(spot).load > suit.at(spot).limit
@@ -148,7 +156,7 @@ spec fn is_worst_so_far(suit: Suit, worst: Spot?, furthest: Int, index: Int, at:
   }
 }
 
-spec fn only_the_worst_broke(was: Suit, now: Suit) -> Bool {
+pub spec fn only_the_worst_broke(was: Suit, now: Suit) -> Bool {
   every spot: Spot {
     if is_real(spot) and was.at(spot).state == :holding and now.at(spot).state == :broken {
       is_worst(was, spot)
@@ -156,13 +164,13 @@ spec fn only_the_worst_broke(was: Suit, now: Suit) -> Bool {
   }
 }
 
-spec fn nothing_healed(was: Suit, now: Suit) -> Bool {
+pub spec fn nothing_healed(was: Suit, now: Suit) -> Bool {
   every spot: Spot {
     if is_real(spot) and was.at(spot).state == :broken { now.at(spot).state == :broken }
   }
 }
 
-spec fn same_sewing(was: Suit, now: Suit) -> Bool {
+pub spec fn same_sewing(was: Suit, now: Suit) -> Bool {
   every spot: Spot {
     if is_real(spot) {
       now.at(spot).thread == was.at(spot).thread and now.at(spot).limit == was.at(spot).limit

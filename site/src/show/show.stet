@@ -1,5 +1,5 @@
 // Everything on the stage that moves, as one value.
-import ../rules/gentleman { Gentleman, tick_seconds }
+import ../rules/gentleman { Gentleman, keeps_the_rules, tick_seconds }
 import ../rules/pattern { Place, Spot, all_spots }
 import ../rules/pose { Pose, at_ease }
 import ../rules/suit { Suit }
@@ -110,6 +110,9 @@ pub fn Show.aim(self, grips: [Grip]) -> Pose {
 
 // Moves everything on by one tick. `pulled` is where he's being pulled to, if he is.
 pub fn Show.tick(edit self, pulled: Pose? = none) {
+  claim keeps_the_rules(old @man, @man)
+  claim @man.suit.broken_count() <= old @man.suit.broken_count() + 1
+
   // An attempt begins at the first snap in a whole back, and any tear in the trousers spoils it.
   claim if @attempt != :won {
     has_begun = torn_in_back(old @man.suit) == 0 and torn_in_back(@man.suit) > 0
