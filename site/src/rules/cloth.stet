@@ -73,6 +73,7 @@ pub fn pulls_on(suit: Suit, place: Place, pose: Pose) -> List<Size> {
 // Gives every stitch and button the load that this pose puts on it.
 pub fn pull(edit suit: Suit, pose: Pose) {
   claim same_states(old suit, suit, none) and same_sewing(old suit, suit)
+  claim suit.broken_count() == old suit.broken_count()
   claim every place: Place { suit.seam(place).carries(pulls_on(old suit, place, pose)) }
 
   pulls = Place.all.map(place => pulls_on(suit, place, pose))

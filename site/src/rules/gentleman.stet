@@ -1,9 +1,14 @@
 // The gentleman in his suit, moving through time.
 import ./cloth
-import ./pattern { Place, Spot }
+import ./pattern { Place, Spot, limit_of }
 import ./pose { Pose }
 import ./seam { Fastening }
-import ./suit { Suit, nothing_healed, only_the_worst_broke, same_sewing, same_states }
+import ./suit {
+  Suit, is_none_past, is_real, nothing_healed, only_the_worst_broke, same_sewing, same_states,
+}
+import ./thread { Thread }
+
+part proofs/gentleman
 
 // Time passes in ticks of one length, so that a rip runs the same way on every screen.
 pub const tick_seconds = 1.0 / 120.0
@@ -20,18 +25,24 @@ const quickest_button_seconds = 0.24
 // However hard it's pulled, loose thread is still too slow to race.
 const greatest_haste = 7.0
 
-pub data Gentleman {
-  suit: Suit = Suit(),
-  pose: Pose = Pose {},
-  velocity: Pose = Pose {},
+pub type Gentleman {
+  pub readonly suit: Suit = Suit(),
+  pub readonly pose: Pose = Pose {},
+  pub readonly velocity: Pose = Pose {},
 
   // This grows while anything is past its limit, and the worst one snaps when it reaches 1.
   fray: F64 = 0.0,
 }
+  claim 0.0 <= @fray < 1.0
+
+pub fn Gentleman.new() -> Gentleman { Gentleman {} }
+
+pub fn Gentleman.sew(edit self, spot: Spot, thread: Thread) { @suit.sew(spot, thread) }
 
 // Moves him one tick toward `aim`, and returns what snapped, if anything did.
 pub fn Gentleman.tick(edit self, aim: Pose) -> Spot? {
   claim keeps_the_rules(old self, self)
+  claim wears_on(old self, self)
   claim same_states(old @suit, @suit, result)
   claim if result is some(spot) {
     (old @suit).at(spot).is_holding() and not @suit.at(spot).is_holding()
@@ -42,6 +53,9 @@ pub fn Gentleman.tick(edit self, aim: Pose) -> Spot? {
       == (old @suit).seam(place).broken_count() + Int(result?.place == some(place))
   }
 
+  // Easing off in time saves a stitch.
+  claim if is_none_past(@suit, 0) { @fray == 0.0 }
+
   @velocity += ((aim - @pose) * springiness - @velocity * damping) * tick_seconds
   @pose = (@pose + @velocity * tick_seconds).limited()
   cloth.pull(edit @suit, @pose)
@@ -51,14 +65,27 @@ pub fn Gentleman.tick(edit self, aim: Pose) -> Spot? {
     return none
   }
 
-  @fray += tick_seconds / seconds_to_snap(@suit.at(worst), worst.place)
+  prove @suit.at(worst).limit == limit_of(worst, @suit.at(worst).thread)
+  prove @suit.at(worst).load > @suit.at(worst).limit > 0
+  @fray = frayed(@fray, @suit.at(worst), worst.place)
   if @fray < 1.0 { return none }
   @fray = 0.0
   @suit.snap_worst()
 }
 
+fn frayed(fray: F64, worst: Fastening, place: Place) -> F64 {
+  claim if 0.0 <= fray < 1.0 and worst.load > worst.limit > 0 {
+    result >= fray + 0.0101 and result >= 0.0
+  }
+
+  fray + tick_seconds / seconds_to_snap(worst, place)
+}
+
 // The further a stitch is past its limit, the sooner it goes.
 fn seconds_to_snap(fastening: Fastening, place: Place) -> F64 {
+  claim if fastening.load > fastening.limit > 0 { 0.03 <= result <= 0.81 }
+
+  prove 0.1 <= fastening.thread.patience <= 0.8 by { cases fastening.thread }
   quickest = if place.has_buttons() { quickest_button_seconds } else { quickest_stitch_seconds }
   haste = min(1.0 + 5.0 * (fastening.strain() - 1.0), greatest_haste)
   max(fastening.thread.patience / haste, quickest)
@@ -73,4 +100,36 @@ pub spec fn keeps_the_rules(was: Gentleman, now: Gentleman) -> Bool {
     and every place: Place {
       now.suit.seam(place).carries(cloth.pulls_on(was.suit, place, now.pose))
     }
+}
+
+// Whether one thing snapped, or else that whatever is past its limit has frayed further.
+pub spec fn wears_on(was: Gentleman, now: Gentleman) -> Bool {
+  now.suit.broken_count() == was.suit.broken_count() + 1
+    or (now.suit.broken_count() == was.suit.broken_count()
+      and (is_none_past(now.suit, 0) or now.fray >= was.fray + 0.0101))
+}
+
+// `men` is how he stood after each of a series of ticks, with no sewing in between.
+spec fn is_a_strained_series(men: [Gentleman]) -> Bool {
+  every i in 1..men.size {
+    wears_on(men[i - 1], men[i]) and not is_none_past(men[i].suit, 0)
+  }
+}
+
+// While anything stays past its limit, there's a snap in every hundred ticks.
+pub proof fn something_soon_snaps(men: [Gentleman], from: Int) {
+  require is_a_strained_series(men), 0 <= from, from + 100 < men.size
+  claim men[from + 100].suit.broken_count() > men[from].suit.broken_count()
+
+  frays_until_a_snap(men, from, 100)
+}
+
+// Others may be further past and go first, but there are only so many of them. So none can be held
+// past its limit for 5,000 ticks without snapping.
+pub proof fn held_past_its_limit_it_snaps(men: [Gentleman], spot: Spot) {
+  require is_real(spot), men.size > 5000
+  require every i in 1..men.size { wears_on(men[i - 1], men[i]) }
+  claim any i in 1..men.size { men[i].suit.at(spot).load <= men[i].suit.at(spot).limit }
+
+  if is_a_strained_series(men) { snaps_add_up(men, 50) }
 }

@@ -63,6 +63,23 @@ test "loose thread elsewhere eases a seam, and elastic tightens it" {
   expect stretch_with == [238, 298, 372]
 }
 
+test "a stitch that's barely past its limit lasts most of a second, and easing off saves it" {
+  barely = Pose { bow: 0.62 }
+  var man = Gentleman { pose: barely }
+  for _ in 0..3 {
+    for _ in 0..80 {
+      expect man.tick(barely) is none and man.suit.worst() is not none
+    }
+
+    man.pose = Pose {}
+    expect man.tick(Pose {}) is none
+    man.pose = barely
+  }
+
+  ticks = List.filled_by(100, _ => man.tick(barely)).find_where(snapped => snapped is not none)
+  expect 80 <= (ticks else 100) < 96
+}
+
 type Tenths = Int where 0 <= it <= 10
 
 test "in any series of poses, a tick breaks the worst one or nothing, and heals nothing" (

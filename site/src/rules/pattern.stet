@@ -36,5 +36,7 @@ pub fn Place.counted(self, count: Int) -> Text {
 const flaws: [Size; 13] = [104, 93, 110, 97, 90, 106, 95, 112, 100, 92, 108, 98, 114]
 
 pub fn limit_of(spot: Spot, thread: Thread) -> Size {
+  claim result > 0
+
   thread.strength * flaws[(spot.at + 3 * Int(spot.place)) % flaws.size] / 100
 }

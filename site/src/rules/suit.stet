@@ -8,6 +8,14 @@ pub type Suit { pub readonly seams: List<Seam> }
   claim @seams.size == Place.all.size
   claim every place: Place { @seams[Int(place)].fastenings.size == place.count }
 
+  // Each one's limit is the pattern's, for the thread that it's sewn with.
+  claim every spot: Spot {
+    if is_real(spot) {
+      fastening = @seams[Int(spot.place)].fastenings[spot.at]
+      fastening.limit == limit_of(spot, fastening.thread)
+    }
+  }
+
   // Whatever breaks was past its own limit, nothing else was further past, and it won any tie.
   claim every method { only_the_worst_broke(old self, self) }
 
@@ -48,7 +56,7 @@ pub fn Suit.greatest_strain(self) -> F64 {
 // Loads one seam afresh. However hard the pull, nothing breaks until `snap_worst` is called.
 pub fn Suit.bear(edit self, place: Place, pulls: [Size]) {
   require pulls.size == place.count
-  claim same_states(old self, self, none)
+  claim same_states(old self, self, none) and @broken_count() == old @broken_count()
   claim @seam(place).carries(pulls)
   claim every other: Place { other == place or @seam(other) == (old self).seam(other) }
 
@@ -83,6 +91,7 @@ pub fn Suit.snap_worst(edit self) -> Spot? {
   claim (result is none) == is_none_past(old self, 0)
   claim if result is some(spot) { is_worst(old self, spot) and not @at(spot).is_holding() }
   claim same_states(old self, self, result)
+  claim @broken_count() == old @broken_count() + Int(result is not none)
   claim every place: Place {
     @seam(place).broken_count()
       == (old self).seam(place).broken_count() + Int(result?.place == some(place))

@@ -1,5 +1,5 @@
 // Everything on the stage that moves, as one value.
-import ../rules/gentleman { Gentleman, keeps_the_rules, tick_seconds }
+import ../rules/gentleman { Gentleman, keeps_the_rules, tick_seconds, wears_on }
 import ../rules/pattern { Place, Spot, all_spots }
 import ../rules/pose { Pose, at_ease }
 import ../rules/suit { Suit }
@@ -22,7 +22,7 @@ pub data Act { routine: Routine, began: F64, is_spotless: Bool }
 
 pub type Show {
   pub readonly seconds: F64 = 0.0,
-  pub readonly man: Gentleman = Gentleman {},
+  pub readonly man: Gentleman = Gentleman(),
   pub readonly gaps: Gaps = Gaps(),
   pub readonly incidents: Incidents = Incidents(),
   pub readonly lost_buttons: List<Button> = [],
@@ -87,7 +87,7 @@ pub fn Show.sew(edit self, spots: [Spot], thread: Thread) {
 
     fastening = @man.suit.at(spot)
     if fastening.is_holding() and fastening.thread == thread { continue }
-    @man.suit.sew(spot, thread)
+    @man.sew(spot, thread)
     @incidents.note_sewing(spot.place)
     @lost_buttons.retain(button => button.spot != spot)
     if not @cues.has(:stitch) { @cues.push(:stitch) }
@@ -111,7 +111,7 @@ pub fn Show.aim(self, grips: [Grip]) -> Pose {
 // Moves everything on by one tick. `pulled` is where he's being pulled to, if he is.
 pub fn Show.tick(edit self, pulled: Pose? = none) {
   claim keeps_the_rules(old @man, @man)
-  claim @man.suit.broken_count() <= old @man.suit.broken_count() + 1
+  claim wears_on(old @man, @man)
 
   // An attempt begins at the first snap in a whole back, and any tear in the trousers spoils it.
   claim if @attempt != :won {
