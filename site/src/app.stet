@@ -1,9 +1,24 @@
 import widgets/toasts
 import ./ledger { Ledger }
+import ./performance
 import ./posing { Posing }
+import ./show/show { Show }
 import ./sound
 import ./stage { Stage }
 import ./workbench { Workbench }
+
+// Every handler changes the suit through one of these, whose claims say which stitches it touches.
+claim never uses Show.tick except [performance.catch_up]
+claim never uses Show.sew except [performance.sew_to, performance.resew, performance.mend]
+claim never uses Show.new except [performance.opening_show, performance.start_over]
+
+// Nothing is mended but by the needle on the stage, or at the workbench.
+claim never uses performance.sew_to except [performance.press, performance.drag]
+claim never uses performance.press except [Stage]
+claim never uses performance.drag except [Stage]
+claim never uses performance.resew except [Workbench]
+claim never uses performance.mend except [Workbench]
+claim never uses performance.start_over except [Workbench]
 
 view Page() {
   <main

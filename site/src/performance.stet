@@ -2,6 +2,7 @@
 import ./rules/gentleman { tick_seconds }
 import ./rules/pattern { Place }
 import ./rules/pose { Pose, at_ease }
+import ./rules/suit { Suit, mended_with, nothing_healed, same_sewing, sewn_just_at }
 import ./rules/thread { Thread }
 import ./shape/vector { Vector }
 import ./show/grip { Grip, Handle, handle_at }
@@ -10,7 +11,10 @@ import ./show/routine { Routine }
 import ./show/show { Show }
 import ./sound
 
-pub var now = Show()
+pub var now = opening_show()
+
+// This has a name so that a claim in app.stet can tell it from replacing the suit later on.
+fn opening_show() -> Show { Show() }
 
 pub type Tool = hand | needle
 
@@ -35,20 +39,37 @@ var spare_seconds = 0.0
 pub live aim = @now.aim(@grips.values())
 pub live routine = @now.act?.routine
 
-pub fn hold(pose: Pose) { @now.hold(pose) }
+pub fn hold(pose: Pose) {
+  claim @now.man.suit == old @now.man.suit
+
+  @now.hold(pose)
+}
 
 // Asking for the routine that he's in the middle of stops it.
 pub fn toggle_routine(chosen: Routine) {
+  claim @now.man.suit == old @now.man.suit
+
   let_go_of_everything()
   if @routine == chosen { @now.hold(at_ease) } else { @now.perform(chosen) }
 }
 
 pub fn pick_up(chosen: Tool) {
+  claim @now.man.suit == old @now.man.suit
+
   let_go_of_everything()
   @tool = chosen
 }
 
 pub fn press(pointer: Int, point: Vector) {
+  spec passed = spots_along(old @now.figure(), old @needles.get(pointer) else point, point)
+  claim if old @tool == :hand {
+    @now.man.suit == old @now.man.suit and identical(@needles, old @needles)
+  }
+
+  claim if old @tool == :needle {
+    sewn_just_at(old @now.man.suit, @now.man.suit, passed, old @thread)
+  }
+
   match @tool {
     :hand => grab(pointer, point)
     :needle => sew_to(pointer, point)
@@ -56,6 +77,13 @@ pub fn press(pointer: Int, point: Vector) {
 }
 
 pub fn drag(pointer: Int, point: Vector) {
+  spec passed = spots_along(old @now.figure(), old @needles.get(pointer) else point, point)
+  claim if old @needles.has(pointer) {
+    sewn_just_at(old @now.man.suit, @now.man.suit, passed, old @thread)
+  } else {
+    @now.man.suit == old @now.man.suit and identical(@needles, old @needles)
+  }
+
   if @needles.has(pointer) { sew_to(pointer, point) }
   if edit @grips.get(pointer) is some(grip) {
     grip.end = point
@@ -64,16 +92,24 @@ pub fn drag(pointer: Int, point: Vector) {
 }
 
 pub fn let_go(pointer: Int) {
+  claim @now.man.suit == old @now.man.suit
+  claim not @grips.has(pointer) and not @needles.has(pointer)
+
   @grips.swap_remove(pointer)
   @needles.swap_remove(pointer)
 }
 
 pub fn let_go_of_everything() {
+  claim @now.man.suit == old @now.man.suit
+  claim @grips.is_empty() and @needles.is_empty()
+
   @grips = Map()
   @needles = Map()
 }
 
 fn grab(pointer: Int, point: Vector) {
+  claim @now.man.suit == old @now.man.suit and identical(@needles, old @needles)
+
   handle = handle_at(@now.figure(), point) else return
   if @grips.any((_, grip) => grip.handle == handle) { return }
   if @routine is not none { @now.hold(at_ease) }
@@ -81,16 +117,31 @@ fn grab(pointer: Int, point: Vector) {
 }
 
 fn sew_to(pointer: Int, point: Vector) {
+  spec passed = spots_along(old @now.figure(), old @needles.get(pointer) else point, point)
+  claim sewn_just_at(old @now.man.suit, @now.man.suit, passed, old @thread)
+
   from = @needles.get(pointer) else point
   @needles[pointer] = point
   @now.sew(spots_along(@now.figure(), from, point), @thread)
 }
 
 pub fn choose(chosen: Thread) { @thread = chosen }
-pub fn resew(place: Place) { @now.sew(place.spots(), @thread) }
-pub fn mend() { @now.mend(@thread) }
+
+pub fn resew(place: Place) {
+  claim sewn_just_at(old @now.man.suit, @now.man.suit, place.spots(), @thread)
+
+  @now.sew(place.spots(), @thread)
+}
+
+pub fn mend() {
+  claim mended_with(old @now.man.suit, @now.man.suit, @thread)
+
+  @now.mend(@thread)
+}
 
 pub fn start_over() {
+  claim @now.man.suit == Suit()
+
   let_go_of_everything()
   @now = Show()
 }
@@ -98,10 +149,20 @@ pub fn start_over() {
 pub fn advance(seconds: F64) {
   pulled = if @grips.is_empty() { none } else { some(@aim) }
   @spare_seconds += seconds
-  while @spare_seconds >= tick_seconds {
-    @spare_seconds -= tick_seconds
-    @now.tick(pulled: pulled)
-  }
-
+  catch_up(edit @now, edit @spare_seconds, pulled)
   for cue in @now.take_cues() { sound.play(cue) }
+}
+
+// Runs as many ticks as there's time for, and leaves the rest of the time for the next frame.
+fn catch_up(edit show: Show, edit seconds: F64, pulled: Pose?) {
+  claim nothing_healed(old show.man.suit, show.man.suit)
+  claim same_sewing(old show.man.suit, show.man.suit)
+
+  while seconds >= tick_seconds {
+    invariant nothing_healed(old show.man.suit, show.man.suit)
+    invariant same_sewing(old show.man.suit, show.man.suit)
+
+    seconds -= tick_seconds
+    show.tick(pulled: pulled)
+  }
 }

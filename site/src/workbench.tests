@@ -5,6 +5,7 @@ import ./helpers {
 import ./rules/pattern { Spot }
 import ./rules/pose { Pose }
 import ./shape/figure { Figure }
+import ./shape/vector { xy }
 
 with test_tabs
 
@@ -35,6 +36,31 @@ test "the workbench counts a rip, and it stays until it's mended with the chosen
   tab.click("Mend 5 with tight")
   expect seam_reports(tab)[3] == "12 of 12 holding, mixed"
   expect seam_reports(tab)[0] == "12 of 12 holding, tight" and tab.is_disabled("Nothing to mend")
+}
+
+test "a rip outlasts a long wait, and every control that isn't for sewing" {
+  set_time_limit(2m)
+  tab = open_show()
+  strike(tab, Pose { bow: 0.65 }, 4s)
+  strike(tab, Pose {}, 2s)
+  ripped = seam_reports(tab)
+  for control in [
+    "Loose", "Tight", "Elastic", "Sew", "Pull", "Mute", "Incident book", "Greet the Duchess",
+    "Pick up a sixpence", "Hail a cab", "Morning exercises", "At ease",
+  ] {
+    tab.click(control)
+  }
+
+  // A hand goes over the rip, and then so does a needle that isn't pressed.
+  rip = Figure(Pose {}).position_of(Spot { place: :seat, at: 5 })
+  point_at(tab, rip)
+  tab.pointer_down()
+  point_at(tab, rip - xy(0.0, 10.0))
+  tab.pointer_up()
+  tab.click("Sew")
+  point_at(tab, rip)
+  wait(30s)
+  expect seam_reports(tab) == ripped and seat_marks(tab) == "|||xxxxx||||"
 }
 
 test "the workbench lists the seams in the order that settles a tie" {

@@ -41,7 +41,8 @@ pub fn Gentleman.sew(edit self, spot: Spot, thread: Thread) { @suit.sew(spot, th
 
 // Moves him one tick toward `aim`, and returns what snapped, if anything did.
 pub fn Gentleman.tick(edit self, aim: Pose) -> Spot? {
-  claim keeps_the_rules(old self, self)
+  claim gives_only_at_the_worst(old self, self)
+  claim nothing_healed(old @suit, @suit) and same_sewing(old @suit, @suit)
   claim wears_on(old self, self)
   claim same_states(old @suit, @suit, result)
   claim if result is some(spot) {
@@ -91,15 +92,11 @@ fn seconds_to_snap(fastening: Fastening, place: Place) -> F64 {
   max(fastening.thread.patience / haste, quickest)
 }
 
-// What one tick may do to the suit. It's loaded for his new pose, and only the worst under that
-// load may break. Nothing heals or changes its thread, and the loads that are left are that pose's.
-pub spec fn keeps_the_rules(was: Gentleman, now: Gentleman) -> Bool {
-  only_the_worst_broke(cloth.pulled(was.suit, now.pose), now.suit)
-    and nothing_healed(was.suit, now.suit)
-    and same_sewing(was.suit, now.suit)
-    and every place: Place {
-      now.suit.seam(place).carries(cloth.pulls_on(was.suit, place, now.pose))
-    }
+// Whether the suit carries the loads of his new pose, and only the worst under those has broken.
+pub spec fn gives_only_at_the_worst(was: Gentleman, now: Gentleman) -> Bool {
+  only_the_worst_broke(cloth.pulled(was.suit, now.pose), now.suit) and every place: Place {
+    now.suit.seam(place).carries(cloth.pulls_on(was.suit, place, now.pose))
+  }
 }
 
 // Whether one thing snapped, or else that whatever is past its limit has frayed further.

@@ -18,8 +18,19 @@ pub data Spot { place: Place, at: Size }
 // How far down its seam it is, from 0 to 1.
 pub fn Spot.along(self) -> F64 { (F64(@at) + 0.5) / F64(@place.count) }
 
-pub fn Place.spots(self) -> List<Spot> { List.filled_by(@count, at => Spot { place: self, at }) }
-pub fn all_spots() -> List<Spot> { Place.all.flat_map(place => place.spots()) }
+pub fn Place.spots(self) -> List<Spot> {
+  claim every spot: Spot {
+    result.has(spot) == (spot.place == self and spot.at < @count)
+  }
+
+  List.filled_by(@count, at => Spot { place: self, at })
+}
+
+pub fn all_spots() -> List<Spot> {
+  claim every spot: Spot { result.has(spot) == (spot.at < spot.place.count) }
+
+  Place.all.flat_map(place => place.spots())
+}
 
 pub fn Place.has_buttons(self) -> Bool { self == :waistcoat }
 

@@ -6,13 +6,12 @@ import ./thread { Thread }
 
 pub type Suit { pub readonly seams: List<Seam> }
   claim @seams.size == Place.all.size
-  claim every place: Place { @seams[Int(place)].fastenings.size == place.count }
+  claim every place in Place.all { @seams[Int(place)].fastenings.size == place.count }
 
   // Each one's limit is the pattern's, for the thread that it's sewn with.
-  claim every spot: Spot {
-    if is_real(spot) {
-      fastening = @seams[Int(spot.place)].fastenings[spot.at]
-      fastening.limit == limit_of(spot, fastening.thread)
+  claim every place in Place.all {
+    every at, it in @seams[Int(place)].fastenings {
+      it.limit == limit_of(Spot { place, at }, it.thread)
     }
   }
 
@@ -162,6 +161,32 @@ spec fn is_worst_so_far(suit: Suit, worst: Spot?, furthest: Int, index: Int, at:
 
   is_measured and every spot: Spot {
     if is_real(spot) and comes_before(spot, index, at) { suit.at(spot).excess() <= furthest }
+  }
+}
+
+// Whether just these have been sewn, so that they hold in this thread, and the rest are untouched.
+pub spec fn sewn_just_at(was: Suit, now: Suit, spots: [Spot], thread: Thread) -> Bool {
+  every spot: Spot {
+    if is_real(spot) {
+      if spots.has(spot) {
+        now.at(spot).state == :holding and now.at(spot).thread == thread
+      } else {
+        now.at(spot) == was.at(spot)
+      }
+    }
+  }
+}
+
+// Whether all that was broken now holds in this thread, and all that held is untouched.
+pub spec fn mended_with(was: Suit, now: Suit, thread: Thread) -> Bool {
+  every spot: Spot {
+    if is_real(spot) {
+      if was.at(spot).state == :broken {
+        now.at(spot).state == :holding and now.at(spot).thread == thread
+      } else {
+        now.at(spot) == was.at(spot)
+      }
+    }
   }
 }
 

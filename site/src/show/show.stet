@@ -1,8 +1,8 @@
 // Everything on the stage that moves, as one value.
-import ../rules/gentleman { Gentleman, keeps_the_rules, tick_seconds, wears_on }
+import ../rules/gentleman { Gentleman, gives_only_at_the_worst, tick_seconds, wears_on }
 import ../rules/pattern { Place, Spot, all_spots }
 import ../rules/pose { Pose, at_ease }
-import ../rules/suit { Suit }
+import ../rules/suit { Suit, mended_with, nothing_healed, same_sewing, sewn_just_at }
 import ../rules/thread { Thread }
 import ../shape/figure { Figure }
 import ../shape/gaps { Gaps }
@@ -43,6 +43,9 @@ pub type Show {
   // The sounds that are waiting to be played.
   pub readonly cues: List<Cue> = [],
 }
+  // Only time and the needle touch the man or his suit, and those methods say how.
+  claim every pub method except [tick, sew, mend] { identical(@man, old @man) }
+
   // A dare is won only by what happens as time passes, and so never by sewing or mending.
   claim every pub method except [tick] {
     every dare: Dare {
@@ -59,6 +62,7 @@ pub type Show {
 
 pub fn Show.new() -> Show {
   claim every dare: Dare { not dare.is_met(result) }
+  claim result.man.suit.broken_count() == 0
 
   Show {}
 }
@@ -75,7 +79,10 @@ pub fn Show.perform(edit self, routine: Routine) {
 
 // A stitch that's already holding in this thread is left as it is.
 pub fn Show.sew(edit self, spots: [Spot], thread: Thread) {
-  for spot in spots {
+  claim sewn_just_at(old @man.suit, @man.suit, spots, thread)
+
+  for done, spot in spots {
+    invariant sewn_just_at(old @man.suit, @man.suit, spots[..done], thread)
     invariant every place: Place {
       @man.suit.seam(place).broken_count() <= (old @man.suit).seam(place).broken_count()
     }
@@ -96,6 +103,8 @@ pub fn Show.sew(edit self, spots: [Spot], thread: Thread) {
 
 // Sews up whatever is broken, and leaves the rest in the thread that it has.
 pub fn Show.mend(edit self, thread: Thread) {
+  claim mended_with(old @man.suit, @man.suit, thread)
+
   @sew(all_spots().filter(spot => not @man.suit.at(spot).is_holding()), thread)
 }
 
@@ -110,7 +119,8 @@ pub fn Show.aim(self, grips: [Grip]) -> Pose {
 
 // Moves everything on by one tick. `pulled` is where he's being pulled to, if he is.
 pub fn Show.tick(edit self, pulled: Pose? = none) {
-  claim keeps_the_rules(old @man, @man)
+  claim gives_only_at_the_worst(old @man, @man)
+  claim nothing_healed(old @man.suit, @man.suit) and same_sewing(old @man.suit, @man.suit)
   claim wears_on(old @man, @man)
 
   // An attempt begins at the first snap in a whole back, and any tear in the trousers spoils it.
@@ -197,3 +207,6 @@ spec fn torn_in_back(suit: Suit) -> Int { suit.seam(:back).broken_count() }
 spec fn are_trousers_whole(suit: Suit) -> Bool {
   suit.seam(:seat).broken_count() == 0 and suit.seam(:leg).broken_count() == 0
 }
+
+// A claim about the page's var needs an example, to show that a Show can exist.
+pub spec fn example() -> Show { Show() }
