@@ -1,5 +1,7 @@
 import test_tabs { BrowserTab, wait }
-import ./helpers { canvas, color_at, open_show, pixel_of, point_at, sliders }
+import ./helpers {
+  as_delivered, canvas, color_at, open_show, pixel_of, point_at, seam_reports, sliders,
+}
 import ./shape/vector { Vector, xy }
 
 with test_tabs
@@ -48,6 +50,23 @@ test "a pull ends when a menu opens over it, or the player takes up the needle" 
 
   point_at(tab, xy(320.0, -110.0))
   expect tab.value("Bow") == "0"
+}
+
+// Hiding a tab takes the focus from its window, and the button is never seen to come up.
+test "a pull ends each time that the window loses the focus" {
+  tab = open_show()
+  for _ in 0..2 {
+    point_at(tab, face)
+    tab.pointer_down()
+    point_at(tab, xy(330.0, -100.0))
+    expect tab.value("Bow") == "100"
+    tab.hide()
+    tab.show()
+    point_at(tab, xy(320.0, -110.0))
+    wait(2s)
+    expect tab.value("Bow") == "0" and seam_reports(tab) == as_delivered
+    tab.pointer_up()
+  }
 }
 
 test "dragging the scenery does nothing, even across him" {

@@ -138,6 +138,18 @@ test "the needle sews at a click, but not at a right click" {
   expect seam_reports(tab)[4] == "10 of 10 holding, mixed"
 }
 
+test "the needle stops sewing when the window loses the focus" {
+  figure = Figure(Pose {})
+  tab = open_show()
+  tab.click("Sew")
+  point_at(tab, figure.position_of(Spot { place: :leg, at: 4 }))
+  tab.pointer_down()
+  tab.hide()
+  tab.show()
+  point_at(tab, figure.position_of(Spot { place: :back, at: 4 }))
+  expect seam_reports(tab) == as_delivered[..4] + ["10 of 10 holding, mixed"]
+}
+
 test "while a rip ticks along, the bars at its two ends are full" {
   tab = open_show()
   strike(tab, Pose { bow: 0.7 }, 0s)
