@@ -4,8 +4,14 @@ import ./performance
 import ./posing { Posing }
 import ./show/show { Show }
 import ./sound
+import ./speaker { Speaker, WebAudio }
 import ./stage { Stage }
 import ./workbench { Workbench }
+
+with Speaker = WebAudio {}
+
+// No sound goes around the mute button.
+claim never uses Speaker.play except [sound.play]
 
 // Every handler changes the suit through one of these, whose claims say which stitches it touches.
 claim never uses Show.tick except [performance.catch_up]
@@ -23,9 +29,9 @@ claim never uses performance.start_over except [Workbench]
 view Page() {
   <main
     class="light"
-    on.pointerdown={if not event.touch { sound.wake() }}
-    on.pointerup={sound.wake()}
-    on.keydown={sound.wake()}
+    on.pointerdown={if not event.touch { speaker.wake() }}
+    on.pointerup={speaker.wake()}
+    on.keydown={speaker.wake()}
   >
     <Stage/>
     <Posing/>

@@ -1,10 +1,45 @@
-import test_tabs
-import ./helpers { open_show }
+import test_tabs { BrowserTab, wait }
+import ./helpers { open_show, strike }
+import ./rules/pose { Pose }
 
-test "sound stays off after a reload, once it's muted" with test_tabs {
+type Ear { heard: List<Cue> = [] }
+
+Ear is Speaker {
+  fn play(edit self, cue: Cue) { @heard.push(cue) }
+}
+
+with test_tabs, Speaker = Ear {}
+
+// Sews, pops the buttons at the gong and rips a sleeve, which calls for every kind of sound.
+fn make_a_din(tab: BrowserTab) {
+  tab.click("New suit")
+  tab.click("Resew trouser leg")
+  strike(tab, Pose { bow: -1.0 }, 3s)
+  strike(tab, Pose { reach: 1.0 }, 2s)
+  strike(tab, Pose {}, 5s)
+}
+
+test "sound stays off after a reload, once it's muted" {
+  set_time_limit(2m)
   tab = open_show()
   tab.click("Mute")
   tab.reload()
+  make_a_din(tab)
+  expect Speaker.heard == []
   tab.click("Unmute")
   expect tab.is_visible("Mute")
+}
+
+test "nothing is heard while it's muted, or saved up for when it's unmuted" {
+  set_time_limit(2m)
+  tab = open_show()
+  tab.click("Mute")
+  make_a_din(tab)
+  tab.click("Unmute")
+  wait(1s)
+  expect Speaker.heard == []
+
+  make_a_din(tab)
+  expect [Cue.stitch, :pop, :gong, :clink, :snap(:tight, 10)].all(cue => Speaker.heard.has(cue))
+  expect Speaker.heard.any(cue => cue is :creak(_))
 }
