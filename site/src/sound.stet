@@ -12,6 +12,13 @@ pub fn play(cue: Cue) {
   if @is_on.value { Speaker.play(cue) }
 }
 
+// The gong rings for seconds, and another tab can mute this one too.
+task hush_when_muted {
+  run while not @is_on.value
+
+  Speaker.hush()
+}
+
 pub view SoundButton() {
   <button
     type="button"

@@ -1,11 +1,16 @@
-import test_tabs { BrowserTab, wait }
+import test_tabs { BrowserTab, becomes_true, wait }
 import ./helpers { open_show, strike }
 import ./rules/pose { Pose }
 
-type Ear { heard: List<Cue> = [] }
+type Ear { heard: List<Cue> = [], is_ringing: Bool = false }
 
 Ear is Speaker {
-  fn play(edit self, cue: Cue) { @heard.push(cue) }
+  fn play(edit self, cue: Cue) {
+    @heard.push(cue)
+    @is_ringing = true
+  }
+
+  fn hush(edit self) { @is_ringing = false }
 }
 
 with test_tabs, Speaker = Ear {}
@@ -42,4 +47,19 @@ test "nothing is heard while it's muted, or saved up for when it's unmuted" {
   make_a_din(tab)
   expect [Cue.stitch, :pop, :gong, :clink, :snap(:tight, 10)].all(cue => Speaker.heard.has(cue))
   expect Speaker.heard.any(cue => cue is :creak(_))
+}
+
+test "muting cuts off a gong that's still ringing, each time, and from another tab too" {
+  set_time_limit(2m)
+  tab = open_show()
+  for is_from_another_tab in [false, true] {
+    Speaker.heard = []
+    tab.click("New suit")
+    strike(tab, Pose { bow: -1.0 }, 0s)
+    expect becomes_true(3s, () => Speaker.heard.has(:gong)) and Speaker.is_ringing
+    if is_from_another_tab { tab.store(:local, "sound", "false") } else { tab.click("Mute") }
+    wait(200ms)
+    expect not Speaker.is_ringing
+    tab.click("Unmute")
+  }
 }

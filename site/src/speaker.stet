@@ -5,6 +5,9 @@ import ./show/cue { Cue }
 
 var audio: AudioContext? = none
 
+// Every sound passes through this on its way out, so unplugging it stops them all.
+var outlet: GainNode? = none
+
 // A browser allows sound to start only during a click or a key press, or as a finger lifts.
 pub action wake() {
   restart if running
@@ -18,12 +21,16 @@ pub action wake() {
 // All that's heard goes through this, so that a test can listen.
 pub port Speaker {
   play(cue: Cue)
+
+  // Cuts off whatever is still ringing.
+  hush()
 }
 
 pub data WebAudio {}
 
 pub WebAudio is Speaker {
   fn play(self, cue: Cue) { synthesize(cue) }
+  fn hush(self) { unplug() }
 }
 
 fn synthesize(cue: Cue) {
@@ -82,6 +89,18 @@ fn fading(context: AudioContext, seconds: F64, volume: F64) -> GainNode {
   node = GainNode(context)
   node.gain.set_value_at_time(volume, context.current_time)
   node.gain.exponential_ramp_to_value_at_time(0.002, context.current_time + seconds)
-  node.connect(context.destination)
+  node.connect(outlet_of(context))
   node
+}
+
+fn outlet_of(context: AudioContext) -> GainNode {
+  if @outlet is some(node) { return node }
+  node = GainNode(context)
+  node.connect(context.destination)
+  @outlet = node
+  node
+}
+
+fn unplug() {
+  if @outlet.take() is some(node) { node.disconnect() }
 }
