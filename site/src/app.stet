@@ -1,5 +1,6 @@
 import widgets/toasts
 import ./ledger { Ledger }
+import ./paint/head
 import ./performance
 import ./posing { Posing }
 import ./show/show { Show }
@@ -9,6 +10,9 @@ import ./stage { Stage }
 import ./workbench { Workbench }
 
 with Speaker = WebAudio {}
+
+// His skin's color is for his head alone.
+claim never uses head.complexion except [head.draw_head]
 
 // No sound goes around the mute button.
 claim never uses Speaker.play except [sound.play]

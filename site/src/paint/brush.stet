@@ -54,6 +54,13 @@ pub fn ring(pen: Pen, center: Vector, radius: F64, color: Str, width: F64) {
   stroke(pen, color, width)
 }
 
+// The part of a ring between two angles.
+pub fn curl(pen: Pen, center: Vector, radius: F64, from: F64, to: F64, color: Str, width: F64) {
+  pen.begin_path()
+  pen.arc(center.x, center.y, radius, from, to)
+  stroke(pen, color, width)
+}
+
 pub fn oval(pen: Pen, center: Vector, half_width: F64, half_height: F64, color: Str) {
   pen.begin_path()
   pen.ellipse(center.x, center.y, half_width, half_height, 0, 0, tau)

@@ -1,7 +1,6 @@
 // What shows through a seam's gap.
-import browser
 import math { pi }
-import ../rules/pattern { Underlayer }
+import ../rules/pattern { Place, Underlayer }
 import ../shape/curve
 import ../shape/vector { Vector, xy }
 import ./brush { Pen, disc, inside, line, patch, white }
@@ -12,6 +11,17 @@ const stuffing_white = "#f4f1e4"
 const shirt_blue = "#d5e6f5"
 
 pub fn draw_gap(pen: Pen, shown: ShownSeam) {
+  // However it has ripped and however he stands, it's filled, and only as what's meant to be there.
+  claim brush.fill called
+  claim before brush.fill(_, color) { may_show(shown.place, color) }
+  claim before brush.stroke(_, color) { may_show(shown.place, color) or color == brush.ink }
+
+  // These paint without going through those two.
+  claim never uses brush.cutout
+  claim never uses brush.flourish
+  claim never uses brush.write
+  claim never uses brush.plump
+
   edge = edge_of(shown)
   outline =
     edge.map(it => shown.point(it.x, it.y)) + edge.reversed().map(it => shown.point(it.x, -it.y))
@@ -84,8 +94,18 @@ fn draw_stuffing(pen: Pen, shown: ShownSeam) {
   for (center, radius) in puffs { disc(pen, center, radius + 1.6, "#6f6a5c") }
   for (center, radius) in puffs { disc(pen, center, radius, stuffing_white) }
   for (center, radius) in puffs {
-    pen.begin_path()
-    pen.arc(center.x, center.y, radius * 0.55, radius, radius + pi * 0.7)
-    brush.stroke(pen, "#c4bea8", 1.4)
+    brush.curl(pen, center, radius * 0.55, radius, radius + pi * 0.7, "#c4bea8", 1.4)
+  }
+}
+
+// The colors are spelled out again, so that a slip in one above doesn't change this too.
+spec fn may_show(place: Place, color: Str) -> Bool {
+  is_shorts = color == "#fffaf0" or color == "#e0303c"
+  is_shirt = color == "#d5e6f5" or color == "#86aed6"
+  is_stuffing = color == "#f4f1e4" or color == "#c4bea8" or color == "#6f6a5c"
+  match place {
+    :seat | :leg => is_shorts
+    :waistcoat => is_shirt
+    :back | :sleeve => is_stuffing
   }
 }
