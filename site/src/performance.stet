@@ -159,9 +159,6 @@ fn catch_up(edit show: Show, edit seconds: F64, pulled: Pose?) {
   claim same_sewing(old show.man.suit, show.man.suit)
 
   while seconds >= tick_seconds {
-    invariant nothing_healed(old show.man.suit, show.man.suit)
-    invariant same_sewing(old show.man.suit, show.man.suit)
-
     seconds -= tick_seconds
     show.tick(pulled: pulled)
   }

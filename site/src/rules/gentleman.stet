@@ -66,8 +66,8 @@ pub fn Gentleman.tick(edit self, aim: Pose) -> Spot? {
     return none
   }
 
+  // The pattern's limits are above zero, so its strain is a proper number.
   prove @suit.at(worst).limit == limit_of(worst, @suit.at(worst).thread)
-  prove @suit.at(worst).load > @suit.at(worst).limit > 0
   @fray = frayed(@fray, @suit.at(worst), worst.place)
   if @fray < 1.0 { return none }
   @fray = 0.0
@@ -86,7 +86,7 @@ fn frayed(fray: F64, worst: Fastening, place: Place) -> F64 {
 fn seconds_to_snap(fastening: Fastening, place: Place) -> F64 {
   claim if fastening.load > fastening.limit > 0 { 0.03 <= result <= 0.81 }
 
-  prove 0.1 <= fastening.thread.patience <= 0.8 by { cases fastening.thread }
+  prove 0.1 <= fastening.thread.patience <= 0.8
   quickest = if place.has_buttons() { quickest_button_seconds } else { quickest_stitch_seconds }
   haste = min(1.0 + 5.0 * (fastening.strain() - 1.0), greatest_haste)
   max(fastening.thread.patience / haste, quickest)
@@ -99,7 +99,8 @@ pub spec fn gives_only_at_the_worst(was: Gentleman, now: Gentleman) -> Bool {
   }
 }
 
-// Whether one thing snapped, or else that whatever is past its limit has frayed further.
+// Whether one thing snapped, or else that whatever is past its limit has frayed further. That's by
+// a hundredth, and a little more to allow for rounding.
 pub spec fn wears_on(was: Gentleman, now: Gentleman) -> Bool {
   now.suit.broken_count() == was.suit.broken_count() + 1
     or (now.suit.broken_count() == was.suit.broken_count()

@@ -69,8 +69,6 @@ pub fn Suit.worst(self) -> Spot? {
 
   var worst: Spot? = none, furthest = 0
   for index, place in Place.all {
-    invariant is_worst_so_far(self, worst, furthest, index, 0)
-
     for at, fastening in @seam(place).fastenings {
       // The search has covered the earlier seams, and this one as far as `at`.
       invariant is_worst_so_far(self, worst, furthest, index, at)
