@@ -126,6 +126,32 @@ test "the needle sews the stitches that it's dragged over, and doesn't pull him"
     == "ttlllltttt"
 }
 
+// Draws the needle down a seam at a hand's pace, while he stands at ease, and lifts it.
+fn sew_along(tab: BrowserTab, place: Place) {
+  figure = Figure(Pose {})
+  point_at(tab, figure.position_of(Spot { place, at: 0 }))
+  tab.pointer_down()
+  for spot in place.spots() {
+    point_at(tab, figure.position_of(spot))
+    wait(200ms)
+  }
+
+  tab.pointer_up()
+}
+
+test "the needle mends a back that has ripped from end to end" {
+  set_time_limit(2m)
+  tab = open_show()
+  strike(tab, Pose { bow: 1.0 }, 4s)
+  strike(tab, Pose {}, 2s)
+  expect seam_reports(tab)[0] == "0 of 12 holding, tight"
+  tab.click("Tight")
+  tab.click("Sew")
+  sew_along(tab, :back)
+  wait(2s)
+  expect seam_reports(tab)[0] == "12 of 12 holding, tight"
+}
+
 test "the needle sews at a click, but not at a right click" {
   tab = open_show()
   tab.click("Sew")
