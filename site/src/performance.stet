@@ -5,11 +5,11 @@ import ./rules/pose { Pose, at_ease }
 import ./rules/suit { Suit, mended_with, nothing_healed, same_sewing, sewn_just_at }
 import ./rules/thread { Thread }
 import ./shape/vector { Vector }
+import ./show/cue { Cue }
 import ./show/grip { Grip, Handle, handle_at }
 import ./show/needle { spots_along }
 import ./show/routine { Routine }
 import ./show/show { Show }
-import ./sound
 
 pub var now = opening_show()
 
@@ -146,11 +146,15 @@ pub fn start_over() {
   @now = Show()
 }
 
-pub fn advance(seconds: F64) {
+// Lets time pass, and returns the sounds that are due.
+pub fn advance(seconds: F64) -> List<Cue> {
+  // Nothing snaps in the middle of a stroke of the needle.
+  claim if not old @needles.is_empty() { @now.man.suit == old @now.man.suit }
+
   pulled = if @grips.is_empty() { none } else { some(@aim) }
   @spare_seconds += seconds
   catch_up(edit @now, edit @spare_seconds, pulled)
-  for cue in @now.take_cues() { sound.play(cue) }
+  @now.take_cues()
 }
 
 // Runs as many ticks as there's time for, and leaves the rest of the time for the next frame.

@@ -32,7 +32,8 @@ fn animate(canvas: HTMLCanvasElement) {
     now = await Window.next_frame()
 
     // A hidden tab gets no frames, so a long gap counts as a short one.
-    performance.advance(min(now - last_frame, 250.0) / 1000.0)
+    cues = performance.advance(min(now - last_frame, 250.0) / 1000.0)
+    for cue in cues { sound.play(cue) }
     last_frame = now
     pen = picture.fresh_pen(canvas, @camera) else return
     draw(pen)

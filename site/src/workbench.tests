@@ -152,6 +152,25 @@ test "the needle mends a back that has ripped from end to end" {
   expect seam_reports(tab)[0] == "12 of 12 holding, tight"
 }
 
+test "at ease, one stroke mends any seam of a suit in rags, in any thread" {
+  set_time_limit(3m)
+  thread = each(Thread.loose, Thread.tight, Thread.elastic)
+  tab = open_show()
+  strike(tab, Pose { bow: 1.0, squat: 1.0, reach: 1.0 }, 4s)
+  strike(tab, Pose { bow: -1.0, reach: 1.0 }, 3s)
+  strike(tab, Pose {}, 2s)
+  expect tab.is_visible("Mend 49 with elastic")
+  tab.click(thread.label)
+  tab.click("Sew")
+  for place in Place.all {
+    sew_along(tab, place)
+    wait(600ms)
+  }
+
+  expect seam_reports(tab)
+    == Place.all.map(place => "{place.count} of {place.count} holding, {thread.name}")
+}
+
 test "the needle sews at a click, but not at a right click" {
   tab = open_show()
   tab.click("Sew")
