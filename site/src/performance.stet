@@ -148,12 +148,16 @@ pub fn start_over() {
 
 // Lets time pass, and returns the sounds that are due.
 pub fn advance(seconds: F64) -> List<Cue> {
-  // Nothing snaps in the middle of a stroke of the needle.
+  // Time stands still during a stroke of the needle. Otherwise its first stitch would take the pull
+  // of the whole rip, and snap before the next was sewn.
   claim if not old @needles.is_empty() { @now.man.suit == old @now.man.suit }
 
-  pulled = if @grips.is_empty() { none } else { some(@aim) }
-  @spare_seconds += seconds
-  catch_up(edit @now, edit @spare_seconds, pulled)
+  if @needles.is_empty() {
+    pulled = if @grips.is_empty() { none } else { some(@aim) }
+    @spare_seconds += seconds
+    catch_up(edit @now, edit @spare_seconds, pulled)
+  }
+
   @now.take_cues()
 }
 

@@ -171,6 +171,22 @@ test "at ease, one stroke mends any seam of a suit in rags, in any thread" {
     == Place.all.map(place => "{place.count} of {place.count} holding, {thread.name}")
 }
 
+test "a routine waits for the needle, and then does all of its damage" {
+  set_time_limit(2m)
+  tab = open_show()
+  tab.click("Sew")
+  tab.click("Hail a cab")
+  point_at(tab, xy(-200.0, -400.0))
+  tab.pointer_down()
+  wait(8s)
+  expect seam_reports(tab) == as_delivered
+  tab.pointer_up()
+  wait(400ms)
+  expect seam_reports(tab) == as_delivered
+  wait(7s)
+  expect tab.is_visible("Mend 15 with elastic")
+}
+
 test "the needle sews at a click, but not at a right click" {
   tab = open_show()
   tab.click("Sew")
