@@ -97,6 +97,16 @@ test "two fingers pull at once, a third can't take a handle that's held, and a c
   expect sliders(tab) == ["0", "0", "0"]
 }
 
+// A phone reports a long press as it would a right click, while the finger is still down.
+test "a finger that rests on his head before it moves still pulls him" {
+  tab = open_show()
+  (start, end) = (pixel_of(tab, face), pixel_of(tab, xy(330.0, -100.0)))
+  tab.finger_down(canvas, start.x, start.y)
+  tab.fire_event(canvas, "contextmenu")
+  tab.finger_move(canvas, end.x, end.y)
+  expect tab.value("Bow") == "100"
+}
+
 test "a hint goes away once its handle has been used, and the others stay" {
   (bow_hint, squat_hint) = (xy(-159.0, -576.0), xy(-174.0, -119.0))
   tab = open_show()
