@@ -1,4 +1,4 @@
-import test_tabs { BrowserTab, wait }
+import test_tabs { BrowserTab, css, wait }
 import ./helpers {
   as_delivered, canvas, color_at, open_show, pixel_of, point_at, seam_reports, sliders,
 }
@@ -105,6 +105,39 @@ test "a finger that rests on his head before it moves still pulls him" {
   tab.fire_event(canvas, "contextmenu")
   tab.finger_move(canvas, end.x, end.y)
   expect tab.value("Bow") == "100"
+}
+
+// The gauge's bar for a stitch that's halfway down his leg.
+const leg_bar = css(".seams li:nth-child(5) .gauge > span:nth-child(6)")
+const elastic_green = "#62e388"
+
+test "a call for a menu ends a mouse's pull or stroke, and never a finger's, whichever came first" {
+  set_time_limit(2m)
+  (is_sewing, is_finger_first) = (each(false, true), each(false, true))
+  (from, to) = (xy(0.0, -200.0), xy(0.0, -120.0))
+  tab = open_show()
+  tab.click(if is_sewing { "Sew" } else { "Pull" })
+  for is_finger in [is_finger_first, not is_finger_first] {
+    tab.click("New suit")
+    (start, end) = (pixel_of(tab, from), pixel_of(tab, to))
+    if is_finger {
+      tab.finger_down(canvas, start.x, start.y)
+    } else {
+      point_at(tab, from)
+      tab.pointer_down()
+    }
+
+    tab.fire_event(canvas, "contextmenu")
+    if is_finger { tab.finger_move(canvas, end.x, end.y) } else { point_at(tab, to) }
+    has_gone_on = if is_sewing {
+      (tab.attribute(leg_bar, "style") else "").contains(elastic_green)
+    } else {
+      tab.value("Squat") != "0"
+    }
+
+    expect has_gone_on == is_finger
+    if is_finger { tab.finger_up() } else { tab.pointer_up() }
+  }
 }
 
 test "a hint goes away once its handle has been used, and the others stay" {
