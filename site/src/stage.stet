@@ -19,6 +19,9 @@ var camera = Camera {}
 var pointer: Vector? = none
 var is_over_him = false
 
+// Whether the latest press was a finger's or a pen's.
+var is_touched = false
+
 fn keep_scenery_painted(canvas: HTMLCanvasElement) {
   ResizeObserver(_ => {
     @camera = Camera { width: F64(canvas.client_width), height: F64(canvas.client_height) }
@@ -62,7 +65,14 @@ fn point_of(event: PointerEvent) -> Vector { @camera.to_stage(xy(event.x, event.
 
 fn press(event: PointerEvent) {
   @pointer = point_of(event)
+  @is_touched = event.touch or event.pen
   if event.button == 0 { performance.press(event.id, point_of(event)) }
+}
+
+// A mouse's menu swallows the release of its button. A long press calls for a menu too, but that's
+// only a player who hasn't moved yet.
+fn answer_call_for_menu(event: PointerEvent) {
+  if @is_touched { event.prevent_default() } else { performance.let_go_of_everything() }
 }
 
 fn move(event: PointerEvent) {
@@ -94,7 +104,7 @@ pub view Stage() {
       on.pointermove={move(event)}
       on.pointerup={performance.let_go(event.id)}
       on.pointercancel={performance.let_go(event.id)}
-      on.contextmenu={performance.let_go_of_everything()}
+      on.contextmenu={answer_call_for_menu(event)}
       on.mount={await animate(element)}
     ></canvas>
     <p class="sr-only" role="status">{performance.now.mood.words() else ""}</p>
