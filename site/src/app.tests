@@ -25,6 +25,14 @@ test "on a phone, upright or on its side, everything fits and he can still be pu
   expect tab.bounding_box(canvas).y >= 0.0
 }
 
+test "he's still on the stage when a laptop's window is zoomed to 400%" {
+  tab = open_show()
+  tab.resize(320, 256, pixel_ratio: 4.0)
+  wait(500ms)
+  expect tab.bounding_box(canvas).width > 100.0
+  expect color_at(tab, xy(0.0, -640.0)) == "#2b2230"
+}
+
 test "the page survives someone pressing things at random" {
   set_time_limit(3m)
   open_show().run_random_steps(40)
