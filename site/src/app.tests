@@ -33,6 +33,20 @@ test "he's still on the stage when a laptop's window is zoomed to 400%" {
   expect color_at(tab, xy(0.0, -640.0)) == "#2b2230"
 }
 
+// The sizes lie on each side of those at which the layout changes.
+test "in a window of any shape, the stage has room and nothing spills sideways" {
+  set_time_limit(2m)
+  tab = open_show()
+  for width in [320, 400, 480, 559, 560, 832, 833, 1920] {
+    for height in [256, 340, 512, 513, 1080] {
+      tab.resize(width, height)
+      wait(200ms)
+      stage = tab.bounding_box(canvas)
+      expect min(stage.width, stage.height) >= 130.0 and not tab.overflows_horizontally(css("html"))
+    }
+  }
+}
+
 test "the page survives someone pressing things at random" {
   set_time_limit(3m)
   open_show().run_random_steps(40)

@@ -20,3 +20,13 @@ test "a wide canvas shows more of the wings, at a scale that its height sets" {
   expect camera.to_stage(xy(0.0, 370.0)) == xy(-950.0, 45.0)
   expect camera.to_pixel(xy(50.0, -325.0)) == xy(500.0, 185.0)
 }
+
+test "the whole stage is in view on a canvas of any size, even one that has been squeezed to nothing" {
+  sizes = [0.0, 1.0, 5.0, 14.0, 300.0, 8000.0]
+  for width in sizes {
+    for height in sizes {
+      extent = Camera { width, height }.extent()
+      expect extent.x.round() >= least_width and extent.y.round() >= least_height
+    }
+  }
+}
