@@ -93,8 +93,8 @@ hgroup p { font: italic 1rem var(--font-heading) }
   aside { overflow: visible }
 }
 
-/* A phone on its side has no height to spare, so all the controls go beside the stage. */
-@media (max-height: 32rem) and (orientation: landscape) {
+/* A phone on its side has no height to spare, so the controls go beside the stage if both fit. */
+@media (max-height: 32rem) and (min-width: 35rem) {
   html { scroll-padding-top: 0 }
 
   main {

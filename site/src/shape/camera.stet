@@ -9,8 +9,11 @@ const center = xy(50.0, -325.0)
 // The canvas's size, in the page's pixels.
 pub data Camera { width: F64 = least_width, height: F64 = least_height }
 
-pub fn Camera.zoom(self) -> F64 { max(min(@width / least_width, @height / least_height), 0.01) }
-pub fn Camera.extent(self) -> Vector { xy(@width, @height) / @zoom() }
+// A canvas that's hidden has no size, and counts as one pixel.
+fn Camera.size(self) -> Vector { xy(max(@width, 1.0), max(@height, 1.0)) }
+
+pub fn Camera.zoom(self) -> F64 { min(@size().x / least_width, @size().y / least_height) }
+pub fn Camera.extent(self) -> Vector { @size() / @zoom() }
 pub fn Camera.top_left(self) -> Vector { center - @extent() / 2.0 }
 pub fn Camera.to_stage(self, pixel: Vector) -> Vector { @top_left() + pixel / @zoom() }
 pub fn Camera.to_pixel(self, point: Vector) -> Vector { (point - @top_left()) * @zoom() }
