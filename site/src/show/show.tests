@@ -61,3 +61,17 @@ test "the suit is silent at ease, creaks as it tightens, and then each snap is h
   expect show.cues.filter(cue => cue is :snap(_, _))
     == List.filled_by(10, i => Cue.snap(:tight, i + 1))
 }
+
+test "taking hold of his head, just short of a rip, doesn't tip him over it" {
+  var show = Show()
+  for percent in 0..=61 {
+    show.hold(Pose { bow: F64(percent) / 100.0 })
+    show.wait(0.05)
+  }
+
+  show.wait(0.5)
+  head = show.figure().head()
+  aim = show.aim([Grip { handle: :head, from: show.man.pose, start: head, end: head }])
+  for _ in 0..400 { show.tick(pulled: aim) }
+  expect show.man.suit.broken_count() == 0
+}
