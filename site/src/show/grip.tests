@@ -23,3 +23,15 @@ test "a pull starts from the pose that he's in, and leaves the rest of it alone"
   expect pulled(:hips, xy(50.0, 60.0), from: from) == Pose { ..from, squat: 0.75 }
   expect pulled(:hand, xy(50.0, -70.0), from: from) == Pose { ..from, reach: 0.75 }
 }
+
+type Thousandths = Int where 0 <= it <= 1000
+
+test "a pointer that hasn't moved leaves him in just the pose that he was in" (
+  handle: Handle,
+  bow: Thousandths,
+  squat: Thousandths,
+  reach: Thousandths,
+) {
+  from = Pose { bow: F64(2 * bow - 1000), squat: F64(squat), reach: F64(reach) } / 1000.0
+  expect pulled(handle, Vector {}, from: from) == from
+}
