@@ -52,9 +52,11 @@ pub fn Grip.pull(self, pose: Pose) -> Pose {
   pulled.limited()
 }
 
-// The bow that brings his head nearest to where it has been pulled.
+// The bow that brings his head nearest to where it has been pulled. Those that are tried are
+// counted from the one that he was in, so that merely taking hold doesn't move him.
 fn Grip.nearest_bow(self) -> F64 {
   wanted = Figure(@from).head() + @end - @start
-  bows = List.filled_by(101, step => F64(step - 50) / 50.0)
+  steps = List.filled_by(201, step => @from.bow + F64(step - 100) / 50.0)
+  bows = steps.filter(bow => bow.abs() < 1.0) + [-1.0, 1.0]
   bows.min_by(bow => Figure(Pose { ..@from, bow }).head().distance_to(wanted)) else @from.bow
 }
