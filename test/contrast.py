@@ -1,5 +1,8 @@
 #!/usr/bin/env python3
-"""Checks that the page's buttons can be read. A page test can't see a style's colors."""
+"""Checks that all the page's text can be read, in light and dark mode.
+
+It's a script because a page test can't see a style's colors.
+"""
 import http.server, os, queue, shutil, subprocess, sys, tempfile, threading
 
 # This opens the page in a frame, with the storage full so that a save brings up Stet's own notice.
@@ -20,21 +23,35 @@ function contrast(element) {
   return Math.max(ratio, 1 / ratio);
 }
 
-async function find(frame, selector) {
-  while (!frame.contentDocument?.querySelector(selector)) await new Promise(go => setTimeout(go, 50));
-  return frame.contentDocument.querySelector(selector);
-}
-
 for (let size = 1 << 22; size >= 1; size >>= 1) {
   try { for (;;) localStorage.setItem(localStorage.length, "x".repeat(size)); } catch {}
 }
 
 const faults = [];
-const frame = Object.assign(document.createElement("iframe"), { src: "/", width: 1280, height: 800 });
-document.body.append(frame);
-(await find(frame, ".sound")).click();
-const button = await find(frame, "#notices button");
-if (contrast(button) < 4.5) faults.push(`"${button.textContent}" has a contrast of ${contrast(button).toFixed(1)}`);
+for (const mode of ["light", "dark"]) {
+  const frame = Object.assign(document.createElement("iframe"), { src: "/", width: 1280, height: 800 });
+  frame.style.colorScheme = mode;
+  document.body.replaceChildren(frame);
+
+  // Leaning him back wins a dare, which brings up a toast and fails to be saved.
+  const find = selector => frame.contentDocument.querySelector(selector);
+  while (!find(".toast") || !find("#notices button")) {
+    const bow = find("input[type=range]");
+    if (bow) bow.value = -100;
+    bow?.dispatchEvent(new Event("input", { bubbles: true }));
+    await new Promise(go => setTimeout(go, 100));
+  }
+
+  for (const animation of frame.contentDocument.getAnimations()) animation.cancel();
+
+  for (const element of frame.contentDocument.querySelectorAll("body :not(script, .sr-only)")) {
+    const hasText = [...element.childNodes].some(node => node.nodeType == Node.TEXT_NODE && node.data.trim());
+    if (hasText && contrast(element) < 4.5) {
+      faults.push(`In ${mode} mode, "${element.textContent}" has a contrast of ${contrast(element).toFixed(1)}.`);
+    }
+  }
+}
+
 fetch("/", { method: "POST", body: faults.join("\\n") });
 </script>"""
 
