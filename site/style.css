@@ -22,8 +22,8 @@ main {
   background: none;
 }
 
-button:not(.primary, [role=tab], .toast *) { background: #fffaf0; border: 1px solid var(--rule) }
-button:not(.primary, [role=tab], .toast *):hover:enabled { border-color: var(--primary) }
+main button:not(.primary, [role=tab], .toast *) { background: #fffaf0; border: 1px solid var(--rule) }
+main button:not(.primary, [role=tab], .toast *):hover:enabled { border-color: var(--primary) }
 main button[type][aria-pressed=true] { background: var(--primary); color: var(--primary-foreground) }
 
 .stage { grid-area: stage; position: relative; overflow: hidden; border-radius: var(--radius) }
