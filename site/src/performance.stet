@@ -125,7 +125,11 @@ fn sew_to(pointer: Int, point: Vector) {
   @now.sew(spots_along(@now.figure(), from, point), @thread)
 }
 
-pub fn choose(chosen: Thread) { @thread = chosen }
+pub fn choose(chosen: Thread) {
+  claim @now.man.suit == old @now.man.suit
+
+  @thread = chosen
+}
 
 pub fn resew(place: Place) {
   claim sewn_just_at(old @now.man.suit, @now.man.suit, place.spots(), @thread)
@@ -148,6 +152,9 @@ pub fn start_over() {
 
 // Lets time pass, and returns the sounds that are due.
 pub fn advance(seconds: F64) -> List<Cue> {
+  claim nothing_healed(old @now.man.suit, @now.man.suit)
+  claim same_sewing(old @now.man.suit, @now.man.suit)
+
   // Time stands still during a stroke of the needle. Otherwise its first stitch would take the pull
   // of the whole rip, and snap before the next was sewn.
   claim if not old @needles.is_empty() { @now.man.suit == old @now.man.suit }
