@@ -16,6 +16,8 @@ claim never uses head.complexion except [head.draw_head]
 
 // No sound goes around the mute button.
 claim never uses Speaker.play except [sound.play]
+claim never uses speaker.synthesize except [WebAudio.play]
+claim never uses speaker.outlet_of except [speaker.synthesize]
 
 // Every handler changes the suit through one of these, whose claims say which stitches it touches.
 claim never uses Show.tick except [performance.catch_up]
