@@ -25,6 +25,9 @@ const quickest_button_seconds = 0.24
 // However hard it's pulled, loose thread is still too slow to race.
 const greatest_haste = 7.0
 
+// A stitch or button that broke, and the load in grams under which it did.
+pub data Breakage { spot: Spot, thread: Thread, load: Size, limit: Size }
+
 pub type Gentleman {
   pub readonly suit: Suit = Suit(),
   pub readonly pose: Pose = Pose {},
@@ -40,18 +43,21 @@ pub fn Gentleman.new() -> Gentleman { Gentleman {} }
 pub fn Gentleman.sew(edit self, spot: Spot, thread: Thread) { @suit.sew(spot, thread) }
 
 // Moves him one tick toward `aim`, and returns what snapped, if anything did.
-pub fn Gentleman.tick(edit self, aim: Pose) -> Spot? {
+pub fn Gentleman.tick(edit self, aim: Pose) -> Breakage? {
   claim gives_only_at_the_worst(old self, self)
   claim nothing_healed(old @suit, @suit) and same_sewing(old @suit, @suit)
   claim wears_on(old self, self)
-  claim same_states(old @suit, @suit, result)
-  claim if result is some(spot) {
-    (old @suit).at(spot).is_holding() and not @suit.at(spot).is_holding()
+  claim same_states(old @suit, @suit, result?.spot)
+  claim if result is some(Breakage { spot, thread, load, limit }) {
+    (old @suit).at(spot).is_holding()
+      and not @suit.at(spot).is_holding()
+      and cloth.pulled(old @suit, @pose).at(spot) == Fastening { thread, limit, load }
+      and load > limit
   }
 
   claim every place: Place {
     @suit.seam(place).broken_count()
-      == (old @suit).seam(place).broken_count() + Int(result?.place == some(place))
+      == (old @suit).seam(place).broken_count() + Int(result?.spot.place == some(place))
   }
 
   // Easing off in time saves a stitch.
@@ -71,7 +77,8 @@ pub fn Gentleman.tick(edit self, aim: Pose) -> Spot? {
   @fray = frayed(@fray, @suit.at(worst), worst.place)
   if @fray < 1.0 { return none }
   @fray = 0.0
-  @suit.snap_worst()
+  Fastening { thread, load, limit, .. } = copy @suit.at(worst)
+  Breakage { spot: try @suit.snap_worst(), thread, load, limit }
 }
 
 fn frayed(fray: F64, worst: Fastening, place: Place) -> F64 {

@@ -8,7 +8,9 @@ fn bend(edit man: Gentleman, aim: Pose) -> List<Snap> {
   var snaps = List<Snap>()
   for tick in 0..480 {
     seconds = F64(tick) * tick_seconds
-    if man.tick(aim * min(seconds, 1.0)) is some(spot) { snaps.push(Snap { spot, seconds }) }
+    if man.tick(aim * min(seconds, 1.0)) is some(broke) {
+      snaps.push(Snap { spot: broke.spot, seconds })
+    }
   }
 
   snaps
@@ -91,7 +93,7 @@ test "in any series of poses, a tick breaks the worst one or nothing, and heals 
     aim = Pose { bow: F64(bow - 5) / 5.0, squat: F64(squat) / 10.0, reach: F64(reach) / 10.0 }
     for _ in 0..60 {
       var before = copy man.suit
-      snapped = man.tick(aim)
+      snapped = man.tick(aim)?.spot
       cloth.pull(edit before, man.pose)
       expect man.suit.broken_count()
         == before.broken_count() + (if snapped is none { 0 } else { 1 })
@@ -100,4 +102,17 @@ test "in any series of poses, a tick breaks the worst one or nothing, and heals 
       expect before.at(spot).excess() == furthest
     }
   }
+}
+
+test "a snap reports the load under which it broke, though it carries none afterwards" {
+  var man = Gentleman()
+  for _ in 0..240 {
+    was = copy man
+    broke = man.tick(Pose { reach: 1.0 }) else continue
+    loaded = cloth.pulled(was.suit, man.pose).at(broke.spot)
+    expect (broke.load, broke.limit, broke.thread) == (loaded.load, loaded.limit, Thread.tight)
+    expect broke.load > broke.limit and man.suit.at(broke.spot).load == 0
+  }
+
+  expect man.suit.broken_count() == 10
 }

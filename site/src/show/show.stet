@@ -1,5 +1,5 @@
 // Everything on the stage that moves, as one value.
-import ../rules/gentleman { Gentleman, gives_only_at_the_worst, tick_seconds, wears_on }
+import ../rules/gentleman { Breakage, Gentleman, gives_only_at_the_worst, tick_seconds, wears_on }
 import ../rules/pattern { Place, Spot, all_spots }
 import ../rules/pose { Pose, at_ease }
 import ../rules/suit { Suit, mended_with, nothing_healed, same_sewing, sewn_just_at }
@@ -137,9 +137,9 @@ pub fn Show.tick(edit self, pulled: Pose? = none) {
   @seconds += tick_seconds
   @follow_routine()
   strain_before = @man.suit.greatest_strain()
-  if @man.tick(pulled else @held) is some(spot) {
-    @attempt = @attempt.after_snap(spot.place, @man.suit)
-    @react_to_snap(spot)
+  if @man.tick(pulled else @held) is some(broke) {
+    @attempt = @attempt.after_snap(broke.spot.place, @man.suit)
+    @react_to_snap(broke)
   }
 
   @creak_if_tighter_than(strain_before)
@@ -149,8 +149,8 @@ pub fn Show.tick(edit self, pulled: Pose? = none) {
   @fuss.settle(tick_seconds)
 }
 
-fn Show.react_to_snap(edit self, spot: Spot) {
-  (figure, thread) = (@figure(), @man.suit.at(spot).thread)
+fn Show.react_to_snap(edit self, broke: Breakage) {
+  (figure, spot, thread) = (@figure(), broke.spot, broke.thread)
   run = @incidents.record(spot.place, @seconds)
   @fuss.add_snap(figure, spot, thread, run)
   @mood.startle(spot.place, run.id)
