@@ -45,7 +45,7 @@ fn animate(canvas: HTMLCanvasElement) {
 
 fn draw(pen: Pen) {
   show = performance.now
-  picture.draw_show(pen, show)
+  picture.draw_scene(pen, show.scene())
   match performance.tool {
     :hand => draw_hints(pen, show)
     :needle => if @pointer is some(point) {

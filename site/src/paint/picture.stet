@@ -4,7 +4,7 @@ import ../rules/pattern { Place }
 import ../shape/camera { Camera }
 import ../shape/figure { Figure }
 import ../shape/vector { xy }
-import ../show/show { Show }
+import ../show/scene { Scene }
 import ./body
 import ./brush { Pen, oval }
 import ./head
@@ -30,35 +30,35 @@ pub fn fresh_pen(canvas: HTMLCanvasElement, camera: Camera) -> Pen? {
   pen
 }
 
-pub fn draw_show(pen: Pen, show: Show) {
-  props.draw_gong(pen, show.seconds - (show.gong_rung_at else -60.0))
-  if show.act?.routine == :sixpence { props.draw_sixpence(pen) }
-  draw_gentleman(pen, show)
-  for button in show.lost_buttons { props.draw_lost_button(pen, button) }
-  props.draw_fuss(pen, show.fuss)
-  if show.mood.words() is some(text) { props.draw_speech(pen, text, show.figure().head()) }
+pub fn draw_scene(pen: Pen, scene: Scene) {
+  props.draw_gong(pen, scene.seconds - (scene.gong_rung_at else -60.0))
+  if scene.routine == :sixpence { props.draw_sixpence(pen) }
+  draw_gentleman(pen, scene)
+  for button in scene.lost_buttons { props.draw_lost_button(pen, button) }
+  props.draw_fuss(pen, scene.fuss)
+  if scene.mood.words() is some(text) { props.draw_speech(pen, text, scene.figure().head()) }
 }
 
-fn draw_gentleman(pen: Pen, show: Show) {
-  figure = show.figure()
+fn draw_gentleman(pen: Pen, scene: Scene) {
+  figure = scene.figure()
   oval(pen, xy(20.0 + figure.head().x * 0.2, -4.0), 135.0, 17.0, "rgb(40 16 8 / 0.3)")
   body.draw_far_side(pen, figure)
   body.draw_seat(pen, figure)
   body.draw_near_leg(pen, figure.leg)
-  draw_seam(pen, show, figure, :leg)
-  draw_seam(pen, show, figure, :seat)
+  draw_seam(pen, scene, figure, :leg)
+  draw_seam(pen, scene, figure, :seat)
   body.draw_waistcoat(pen, figure.trunk)
-  draw_seam(pen, show, figure, :waistcoat)
+  draw_seam(pen, scene, figure, :waistcoat)
   body.draw_jacket(pen, figure.trunk)
-  draw_seam(pen, show, figure, :back)
-  head.draw_head(pen, figure, show.mood, show.seconds)
+  draw_seam(pen, scene, figure, :back)
+  head.draw_head(pen, figure, scene.mood, scene.seconds)
   body.draw_near_arm(pen, figure.arm)
-  draw_seam(pen, show, figure, :sleeve)
-  head.draw_monocle(pen, figure, show.mood, show.seconds)
+  draw_seam(pen, scene, figure, :sleeve)
+  head.draw_monocle(pen, figure, scene.mood, scene.seconds)
 }
 
-fn draw_seam(pen: Pen, show: Show, figure: Figure, place: Place) {
-  seam = show.man.suit.seam(place)
-  widths = show.gaps.along(place)
-  seams.draw_seam(pen, ShownSeam { figure, place, seam, widths, seconds: show.seconds })
+fn draw_seam(pen: Pen, scene: Scene, figure: Figure, place: Place) {
+  seam = scene.suit.seam(place)
+  widths = scene.gaps.along(place)
+  seams.draw_seam(pen, ShownSeam { figure, place, seam, widths, seconds: scene.seconds })
 }

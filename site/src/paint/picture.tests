@@ -5,6 +5,7 @@ import ../rules/pattern { Spot, all_spots }
 import ../rules/pose { Pose }
 import ../shape/vector { Vector, heading, xy }
 import ../show/needle { spots_along }
+import ../show/show { Show }
 
 with test_tabs
 

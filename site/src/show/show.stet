@@ -16,6 +16,7 @@ import ./grip { Grip }
 import ./incidents { Incidents, Run }
 import ./mood { Mood }
 import ./routine { Routine }
+import ./scene { Scene, Snap, breathing }
 
 // A routine that's under way. It's spotless if nothing has been broken at any point in it.
 pub data Act { routine: Routine, began: F64, is_spotless: Bool }
@@ -29,6 +30,9 @@ pub type Show {
   pub readonly gong_rung_at: F64? = none,
   pub readonly fuss: Fuss = Fuss {},
   pub readonly mood: Mood = Mood(),
+
+  // What snapped in the latest tick.
+  pub readonly snap: Snap? = none,
 
   // The pose that he returns to when nobody is pulling him.
   pub readonly held: Pose = at_ease,
@@ -135,6 +139,7 @@ pub fn Show.tick(edit self, pulled: Pose? = none) {
     == (Dare.stuffed.is_met(old self) or (old @attempt == :clean and torn_in_back(@man.suit) == 12))
 
   @seconds += tick_seconds
+  @snap = none
   @follow_routine()
   strain_before = @man.suit.greatest_strain()
   if @man.tick(pulled else @held) is some(broke) {
@@ -156,7 +161,9 @@ fn Show.react_to_snap(edit self, broke: Breakage) {
   @mood.startle(spot.place, run.id)
   if edit @act is some(act) { act.is_spotless = false }
   if spot.place.has_buttons() { @lost_buttons.push(Button(figure, spot, thread)) }
-  @cues.push(if spot.place.has_buttons() { :pop } else { :snap(thread, run.count) })
+  snap = Snap { broke, run }
+  @cues.push(snap.cue())
+  @snap = snap
 }
 
 // The suit creaks at each notch of the last stretch before something goes.
@@ -197,9 +204,21 @@ fn Show.finish(edit self, act: Act) {
   }
 }
 
-// He breathes, so far as the waistcoat allows.
-pub fn Show.figure(self) -> Figure {
-  Figure(@man.pose, swell: @mood.paunch.offset + 0.012 * (@seconds * 1.8).sin())
+pub fn Show.figure(self) -> Figure { breathing(@man.pose, @mood, @seconds) }
+
+pub fn Show.scene(self) -> Scene {
+  Scene {
+    seconds: @seconds,
+    suit: @man.suit,
+    pose: @man.pose,
+    gaps: @gaps,
+    lost_buttons: @lost_buttons,
+    gong_rung_at: @gong_rung_at,
+    fuss: @fuss,
+    mood: @mood,
+    routine: @act?.routine,
+    snap: @snap,
+  }
 }
 
 spec fn torn_in_back(suit: Suit) -> Int { suit.seam(:back).broken_count() }

@@ -75,3 +75,15 @@ test "taking hold of his head, just short of a rip, doesn't tip him over it" {
   for _ in 0..400 { show.tick(pulled: aim) }
   expect show.man.suit.broken_count() == 0
 }
+
+test "a scene has the snap of its own tick, and no earlier one" {
+  var show = Show()
+  show.hold(Pose { reach: 1.0 })
+  var counts = List<Int>()
+  for _ in 0..240 {
+    show.tick()
+    if show.scene().snap is some(snap) { counts.push(snap.run.count) }
+  }
+
+  expect counts == List.filled_by(10, i => i + 1)
+}
