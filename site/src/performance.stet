@@ -6,6 +6,7 @@ import ./rules/suit { Suit, mended_with, nothing_healed, same_sewing, sewn_just_
 import ./rules/thread { Thread }
 import ./shape/vector { Vector }
 import ./show/cue { Cue }
+import ./show/film { Film }
 import ./show/grip { Grip, Handle, handle_at }
 import ./show/needle { spots_along }
 import ./show/routine { Routine }
@@ -15,6 +16,9 @@ pub var now = opening_show()
 
 // This has a name so that a claim in app.stet can tell it from replacing the suit later on.
 fn opening_show() -> Show { Show() }
+
+// What has happened in this suit, for replays.
+var film = Film()
 
 pub type Tool = hand | needle
 
@@ -148,6 +152,7 @@ pub fn start_over() {
 
   let_go_of_everything()
   @now = Show()
+  @film = Film()
 }
 
 // Lets time pass, and returns the sounds that are due.
@@ -162,19 +167,20 @@ pub fn advance(seconds: F64) -> List<Cue> {
   if @needles.is_empty() {
     pulled = if @grips.is_empty() { none } else { some(@aim) }
     @spare_seconds += seconds
-    catch_up(edit @now, edit @spare_seconds, pulled)
+    catch_up(edit @now, edit @film, edit @spare_seconds, pulled)
   }
 
   @now.take_cues()
 }
 
 // Runs as many ticks as there's time for, and leaves the rest of the time for the next frame.
-fn catch_up(edit show: Show, edit seconds: F64, pulled: Pose?) {
+fn catch_up(edit show: Show, edit film: Film, edit seconds: F64, pulled: Pose?) {
   claim nothing_healed(old show.man.suit, show.man.suit)
   claim same_sewing(old show.man.suit, show.man.suit)
 
   while seconds >= tick_seconds {
     seconds -= tick_seconds
     show.tick(pulled: pulled)
+    film.shoot(show)
   }
 }

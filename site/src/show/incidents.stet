@@ -2,7 +2,7 @@
 import ../rules/pattern { Place }
 
 // After this long without a snap, a run is over.
-const lull_seconds = 1.0
+pub const lull_seconds = 1.0
 
 // A run races if its stitches go closer together than this, on average.
 const racing_seconds = 0.1
