@@ -14,8 +14,8 @@ body { background: #23141c }
 
 main {
   display: grid;
-  grid-template: "stage side" minmax(20rem, 1fr) "posing side" auto / minmax(0, 1fr) 24rem;
-  gap: 10px;
+  grid-template: "stage side" minmax(20rem, 1fr) "replay side" auto "posing side" auto / minmax(0, 1fr) 24rem;
+  gap: 0 10px;
   height: 100dvh;
   min-height: 34rem;
   padding: 10px;
@@ -34,7 +34,7 @@ main button[type][aria-pressed=true] { background: var(--primary); color: var(--
 #gentleman.sewing { cursor: none }
 
 .tools { position: absolute; inset: auto auto 10px 10px; display: flex; gap: 4px }
-.sound { position: absolute; inset: auto 10px 10px auto }
+.extras { position: absolute; inset: auto 10px 10px auto; display: flex; gap: 4px; align-items: end }
 
 .caption {
   position: absolute;
@@ -49,8 +49,24 @@ main button[type][aria-pressed=true] { background: var(--primary); color: var(--
   pointer-events: none;
 }
 
-.posing, aside { background: var(--paper); border-radius: var(--radius) }
-.posing { grid-area: posing; display: grid; gap: 8px; padding: 10px 16px; container-type: inline-size }
+.replay-sign {
+  position: absolute;
+  inset: 8px auto auto 8px;
+  padding: 2px 12px;
+  border: 2px solid #ffd84d;
+  border-radius: 1rem;
+  background: #23141c;
+  color: #ffd84d;
+  font: italic 700 1.2rem var(--font-heading);
+  pointer-events: none;
+}
+
+.replay, .posing, aside { background: var(--paper); border-radius: var(--radius) }
+.replay { grid-area: replay; display: grid; gap: 6px; margin-top: 10px; padding: 8px 16px }
+.replay > div { display: flex; flex-wrap: wrap; gap: 6px; justify-content: center }
+#play { min-width: 6.2em }
+
+.posing { grid-area: posing; display: grid; gap: 8px; margin-top: 10px; padding: 10px 16px; container-type: inline-size }
 .routines { display: grid; grid-template-columns: repeat(auto-fit, minmax(9.5rem, 1fr)); gap: 8px }
 .routines button { font: 600 1.05rem var(--font-heading); white-space: nowrap }
 .sliders { display: flex; gap: 8px 20px; align-items: center }
@@ -86,10 +102,11 @@ hgroup p { font: italic 1rem var(--font-heading) }
     box-shadow: 0 6px #23141c;
   }
 
+  .replay, .posing { margin: 0 }
   .posing { padding: 10px }
   .routines button { padding-inline: 4px }
   .tools { flex-direction: column; inset: auto auto 6px 6px }
-  .sound { inset: auto 6px 6px auto }
+  .extras { flex-direction: column; inset: auto 6px 6px auto }
   aside { overflow: visible }
 }
 
@@ -98,11 +115,15 @@ hgroup p { font: italic 1rem var(--font-heading) }
   html { scroll-padding-top: 0 }
 
   main {
-    display: grid;
-    grid-template: "stage posing" "stage side" / minmax(0, 1fr) 23rem;
+    display: flex;
+    flex-direction: column;
+    gap: 6px;
+    width: calc(23rem + 12px);
     height: auto;
+    margin-left: auto;
     padding: 6px;
   }
 
-  .stage { position: sticky; top: 6px; height: calc(100dvh - 12px); margin: 0 }
+  .stage { position: fixed; inset: 6px calc(23rem + 12px) 6px 6px; height: auto; margin: 0 }
+  .replay, .posing { margin: 0 }
 }

@@ -3,6 +3,7 @@ import ./ledger { Ledger }
 import ./paint/head
 import ./performance
 import ./posing { Posing }
+import ./replaying { ReplayControls }
 import ./show/show { Show }
 import ./sound
 import ./speaker { Speaker, WebAudio }
@@ -38,8 +39,10 @@ view Page() {
     on.pointerdown={if not event.touch { speaker.wake() }}
     on.pointerup={speaker.wake()}
     on.keydown={speaker.wake()}
+    on.keydown.escape={replaying.close()}
   >
     <Stage/>
+    <ReplayControls/>
     <Posing/>
     <aside>
       <hgroup>

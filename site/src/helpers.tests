@@ -48,6 +48,18 @@ pub fn sliders(tab: BrowserTab) -> List<Text> {
 // What the workbench says of each seam, such as "12 of 12 holding, tight".
 pub fn seam_reports(tab: BrowserTab) -> List<Text> { tab.texts(css(".seams small")) }
 
+// The lines of the incident book, which this opens.
+pub fn book(tab: BrowserTab) -> List<Text> {
+  tab.click("Incident book")
+  tab.texts(css(".incidents p"))
+}
+
+// The button of the book's newest run in a seam, such as "Seat".
+pub fn replay_button(tab: BrowserTab, seam: Str) -> Text {
+  row = book(tab).find_where(line => line.starts_with(seam)) else panic("it's not in the book")
+  css(".incidents li:nth-child({row + 1}) button")
+}
+
 pub const as_delivered: List<Text> = [
   "12 of 12 holding, tight",
   "10 of 10 holding, tight",

@@ -5,6 +5,7 @@ import storage
 import widgets/tabs
 import widgets/toasts
 import ./performance
+import ./replaying { ReplayButton }
 import ./show/dares { Dare }
 
 data Progress { won: List<Dare> = [] }
@@ -84,7 +85,15 @@ view IncidentBook() {
   }
   <ol class="incidents" aria-label="Incidents">
     for run in @runs {
-      <li><strong>{run.place.label}</strong>" "<span>{run.story()}</span></li>
+      <li>
+        <p><strong>{run.place.label}</strong>" "<span>{run.story()}</span></p>
+        <ReplayButton
+          id="replay-{run.id}"
+          run={run}
+          class="small"
+          aria-label="Replay {run.place.label.lower_ascii()}: {run.story()}"
+        />
+      </li>
     }
   </ol>
 }

@@ -9,6 +9,7 @@ import ./show/cue { Cue }
 import ./show/film { Film }
 import ./show/grip { Grip, Handle, handle_at }
 import ./show/needle { spots_along }
+import ./show/replay { Replay }
 import ./show/routine { Routine }
 import ./show/show { Show }
 
@@ -19,6 +20,11 @@ fn opening_show() -> Show { Show() }
 
 // What has happened in this suit, for replays.
 var film = Film()
+
+// While there's a replay, it's what the stage and the gauges show, and the real show stands still.
+pub var replay: Replay? = none
+
+pub live shown = if @replay is some(replay) { replay.scene() } else { @now.scene() }
 
 pub type Tool = hand | needle
 
@@ -44,15 +50,17 @@ pub live aim = @now.aim(@grips.values())
 pub live routine = @now.act?.routine
 
 pub fn hold(pose: Pose) {
-  claim @now.man.suit == old @now.man.suit
+  claim @now.man.suit == old @now.man.suit and @replay is none
 
+  close_replay()
   @now.hold(pose)
 }
 
 // Asking for the routine that he's in the middle of stops it.
 pub fn toggle_routine(chosen: Routine) {
-  claim @now.man.suit == old @now.man.suit
+  claim @now.man.suit == old @now.man.suit and @replay is none
 
+  close_replay()
   let_go_of_everything()
   if @routine == chosen { @now.hold(at_ease) } else { @now.perform(chosen) }
 }
@@ -70,10 +78,17 @@ pub fn press(pointer: Int, point: Vector) {
     @now.man.suit == old @now.man.suit and identical(@needles, old @needles)
   }
 
-  claim if old @tool == :needle {
+  claim if old @tool == :needle and old @replay is none {
     sewn_just_at(old @now.man.suit, @now.man.suit, passed, old @thread)
   }
 
+  // A press only closes a replay, since it wasn't aimed at the real suit.
+  claim @replay is none
+  claim if old @replay is not none {
+    identical(@now, old @now) and identical(@grips, old @grips) and identical(@needles, old @needles)
+  }
+
+  if @replay is not none { return close_replay() }
   match @tool {
     :hand => grab(pointer, point)
     :needle => sew_to(pointer, point)
@@ -136,23 +151,47 @@ pub fn choose(chosen: Thread) {
 }
 
 pub fn resew(place: Place) {
-  claim sewn_just_at(old @now.man.suit, @now.man.suit, place.spots(), @thread)
+  claim sewn_just_at(old @now.man.suit, @now.man.suit, place.spots(), @thread) and @replay is none
 
+  close_replay()
   @now.sew(place.spots(), @thread)
 }
 
 pub fn mend() {
-  claim mended_with(old @now.man.suit, @now.man.suit, @thread)
+  claim mended_with(old @now.man.suit, @now.man.suit, @thread) and @replay is none
 
+  close_replay()
   @now.mend(@thread)
 }
 
 pub fn start_over() {
-  claim @now.man.suit == Suit()
+  claim @now.man.suit == Suit() and @replay is none
 
+  close_replay()
   let_go_of_everything()
   @now = Show()
   @film = Film()
+}
+
+// Replays the run in the book that has this id.
+pub fn open_replay(id: Int) {
+  claim identical(@now, old @now) and @grips.is_empty() and @needles.is_empty()
+
+  let_go_of_everything()
+  run = @now.incidents.runs.first_where(run => run.id == id) else return
+  @replay = Replay.of(@film, run)
+}
+
+pub fn close_replay() {
+  claim identical(@now, old @now) and @replay is none
+
+  @replay = none
+}
+
+pub fn play_or_pause() {
+  claim identical(@now, old @now)
+
+  if edit @replay is some(replay) { replay.play_or_pause() }
 }
 
 // Lets time pass, and returns the sounds that are due.
@@ -164,6 +203,12 @@ pub fn advance(seconds: F64) -> List<Cue> {
   // of the whole rip, and snap before the next was sewn.
   claim if not old @needles.is_empty() { @now.man.suit == old @now.man.suit }
 
+  // It stands still during a replay too, down to the part of a tick that was left over.
+  claim if old @replay is not none {
+    identical(@now, old @now) and identical(@spare_seconds, old @spare_seconds)
+  }
+
+  if edit @replay is some(replay) { return replay.advance(seconds) }
   if @needles.is_empty() {
     pulled = if @grips.is_empty() { none } else { some(@aim) }
     @spare_seconds += seconds

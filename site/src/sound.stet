@@ -22,7 +22,7 @@ task hush_when_muted {
 pub view SoundButton() {
   <button
     type="button"
-    class="sound icon"
+    class="icon"
     aria-label={if @is_on.value { "Mute" } else { "Unmute" }}
     on.click={@is_on.set(not @is_on.value)}
   >

@@ -6,6 +6,7 @@ import ./paint/hints
 import ./paint/picture
 import ./paint/theater
 import ./performance
+import ./replaying { ReplayButton }
 import ./rules/pose { at_ease }
 import ./shape/camera { Camera }
 import ./shape/vector { Vector, xy }
@@ -44,8 +45,9 @@ fn animate(canvas: HTMLCanvasElement) {
 }
 
 fn draw(pen: Pen) {
+  picture.draw_scene(pen, performance.shown)
+  if performance.replay is not none { return }
   show = performance.now
-  picture.draw_scene(pen, show.scene())
   match performance.tool {
     :hand => draw_hints(pen, show)
     :needle => if @pointer is some(point) {
@@ -90,15 +92,18 @@ task let_go_when_interrupted {
 }
 
 pub view Stage() {
+  live is_replaying = performance.replay is not none
+  live is_sewing = performance.tool == :needle and not @is_replaying
+
   <div class="stage">
     <canvas aria-hidden="true" on.mount={keep_scenery_painted(element)}></canvas>
     <canvas
       id="gentleman"
       role="img"
       aria-label="A padded gentleman in a tight suit"
-      class.can-grab={@is_over_him}
+      class.can-grab={@is_over_him and not @is_replaying}
       class.grabbing={not performance.grips.is_empty()}
-      class.sewing={performance.tool == :needle}
+      class.sewing={@is_sewing}
       on.pointerleave={@pointer = none}
       on.pointerdown={press(event)}
       on.pointermove={move(event)}
@@ -107,13 +112,17 @@ pub view Stage() {
       on.contextmenu={answer_call_for_menu(event)}
       on.mount={await animate(element)}
     ></canvas>
-    <p class="sr-only" role="status">{performance.now.mood.words() else ""}</p>
+    <p class="sr-only" role="status">{performance.shown.mood.words() else ""}</p>
     <div class="tools" role="group" aria-label="Tool">
       <ToolButton tool={:hand}><Icon name={icons.hand}/>"Pull"</ToolButton>
       <ToolButton tool={:needle}><Icon name={icons.spool}/>"Sew"</ToolButton>
     </div>
-    <SoundButton/>
-    if performance.tool == :needle {
+    <div class="extras">
+      <ReplayButton id="replay-latest" run={performance.now.incidents.runs.first()}/>
+      <SoundButton/>
+    </div>
+    if @is_replaying { <p class="replay-sign">"Replay"</p> }
+    if @is_sewing {
       <p class="caption">"Drag along a seam to sew it with {performance.thread.name} thread."</p>
     }
   </div>

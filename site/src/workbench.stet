@@ -47,7 +47,7 @@ view Spools() {
 }
 
 view SeamRow(place: Place) {
-  live seam = performance.now.man.suit.seam(place)
+  live seam = performance.shown.suit.seam(place)
   live holding = place.count - @seam.broken_count()
 
   <li class.torn={@holding < place.count}>
