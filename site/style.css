@@ -63,6 +63,7 @@ main button[type][aria-pressed=true] { background: var(--primary); color: var(--
 
 .replay, .posing, aside { background: var(--paper); border-radius: var(--radius) }
 .replay { grid-area: replay; display: grid; gap: 6px; margin-top: 10px; padding: 8px 16px }
+.replay p { min-height: 1lh; text-align: center; font: 600 1.1rem/1.25 var(--font-heading) }
 .replay > div { display: flex; flex-wrap: wrap; gap: 6px; justify-content: center }
 #play { min-width: 6.2em }
 

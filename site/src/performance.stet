@@ -9,7 +9,7 @@ import ./show/cue { Cue }
 import ./show/film { Film }
 import ./show/grip { Grip, Handle, handle_at }
 import ./show/needle { spots_along }
-import ./show/replay { Replay }
+import ./show/replay { Direction, Replay }
 import ./show/routine { Routine }
 import ./show/show { Show }
 
@@ -25,6 +25,9 @@ var film = Film()
 pub var replay: Replay? = none
 
 pub live shown = if @replay is some(replay) { replay.scene() } else { @now.scene() }
+
+// The stitch or button that the replay has marked.
+pub live marked = @replay?.marked()?.broke.spot
 
 pub type Tool = hand | needle
 
@@ -192,6 +195,13 @@ pub fn play_or_pause() {
   claim identical(@now, old @now)
 
   if edit @replay is some(replay) { replay.play_or_pause() }
+}
+
+// Pauses the replay at its nearest snap, and returns any sound that's due.
+pub fn step(direction: Direction) -> Cue? {
+  claim identical(@now, old @now)
+
+  if edit @replay is some(replay) { replay.step(direction) } else { none }
 }
 
 // Lets time pass, and returns the sounds that are due.

@@ -2,7 +2,8 @@
 import icons { Icon }
 import ./performance
 import ./show/incidents { Run }
-import ./show/replay { Replay }
+import ./show/replay { Direction }
+import ./sound
 
 // The id of the button that opened the replay, which gets the focus back.
 var opener = ""
@@ -17,6 +18,10 @@ pub fn close() {
   if performance.replay is none { return }
   performance.close_replay()
   Window.focus(@opener)
+}
+
+fn step(direction: Direction) {
+  if performance.step(direction) is some(cue) { sound.play(cue) }
 }
 
 // This is disabled if there's no run.
@@ -35,10 +40,25 @@ pub view ReplayButton(id: HtmlName, run: Run?, ...button) {
 pub view ReplayControls() {
   if performance.replay is some(replay) {
     <section class="replay" aria-label="Replay controls">
+      <p role="status">{replay.caption() else ""}</p>
       <div>
         <button type="button" id="play" on.click={performance.play_or_pause()}>
           <Icon name={if replay.is_playing { icons.pause } else { icons.play }}/>
           if replay.is_playing { "Pause" } else { "Play" }
+        </button>
+        <button
+          type="button"
+          disabled={replay.nearest_snap(:earlier) is none}
+          on.click={step(:earlier)}
+        >
+          "Previous snap"
+        </button>
+        <button
+          type="button"
+          disabled={replay.nearest_snap(:later) is none}
+          on.click={step(:later)}
+        >
+          "Next snap"
         </button>
         <button type="button" on.click={close()}>"Close"</button>
       </div>

@@ -33,6 +33,8 @@ fn holding(tab: BrowserTab) -> (Text, Text) {
   (Text(reports[0].cut(' ').0), Text(reports[3].cut(' ').0))
 }
 
+fn caption(tab: BrowserTab) -> Text { tab.texts(css(".replay p")).join("") }
+
 fn dares_won(tab: BrowserTab) -> List<Text> {
   tab.click(css("[role=tab]", showing: "Dares"))
   tab.texts(css(".won strong"))
@@ -46,11 +48,12 @@ test "the stage's button replays the top run slowly, which waits at its end" {
   wait(9s)
   expect not is_replaying(tab) and color_at(tab, hat_when_standing) != ""
   tab.click("Replay")
-  expect is_replaying(tab) and holding(tab) == ("12", "1")
+  expect is_replaying(tab) and holding(tab) == ("12", "1") and caption(tab) == ""
   wait(6600ms)
   expect tab.is_visible("Pause") and color_at(tab, hat_when_standing) == ""
   wait(1s)
-  expect tab.is_visible("Play") and holding(tab) == ("0", "0")
+  expect tab.is_visible("Play") and holding(tab) == ("0", "0") and tab.is_disabled("Next snap")
+  expect caption(tab) == "Snap 12 of 12: Back, stitch 1, 9292 g against a limit of 1830 g"
   wait(3s)
   expect is_replaying(tab) and color_at(tab, hat_when_standing) == ""
 
@@ -58,6 +61,84 @@ test "the stage's button replays the top run slowly, which waits at its end" {
   tab.click("Pause")
   wait(4s)
   expect holding(tab) == ("12", "1")
+}
+
+// Presses Next snap for as long as it can be, and lists the captions.
+fn step_through(tab: BrowserTab) -> List<Text> {
+  var captions = List<Text>()
+  while tab.is_enabled("Next snap") {
+    tab.click("Next snap")
+    captions.push(caption(tab))
+  }
+
+  captions
+}
+
+fn stitch_in(caption: Str) -> Int {
+  caption.split(',').list()[1].strip_prefix(" stitch ")?.to_int() else panic("it names no stitch")
+}
+
+test "the seat's run is stepped through from the book, and then plays on into the back's" {
+  set_time_limit(2m)
+  tab = after("Greet the Duchess")
+  tab.click(replay_button(tab, "Seat"))
+  tab.click("Next snap")
+  wait(2s)
+  expect caption(tab) == "Snap 1 of 12: Seat, stitch 6, 573 g against a limit of 502 g"
+  expect holding(tab) == ("12", "11") and tab.is_disabled("Previous snap")
+
+  captions = step_through(tab)
+  expect captions.map(stitch_in) == [5, 7, 8, 4, 3, 9, 2, 1, 10, 11, 12]
+  expect captions[0] == "Snap 2 of 12: Seat, stitch 5, 706 g against a limit of 561 g"
+  expect captions[10] == "Snap 12 of 12: Seat, stitch 12, 828 g against a limit of 604 g"
+  tab.click("Play")
+  wait(1s)
+  expect holding(tab) == ("8", "0") and caption(tab) == captions[10]
+  for earlier in [10, 9] {
+    tab.click("Previous snap")
+    expect caption(tab) == captions[earlier]
+  }
+}
+
+test "later sewing makes no difference to a replay, and the replay none to the suit" {
+  set_time_limit(2m)
+  tab = after("Greet the Duchess")
+  tab.click("Resew back")
+  tab.click("Resew seat")
+  tab.click(replay_button(tab, "Back"))
+  expect seam_reports(tab)[0] == "12 of 12 holding, tight" and tab.is_disabled("Nothing to mend")
+  captions = step_through(tab)
+  expect captions.map(stitch_in) == [7, 6, 5, 4, 8, 9, 10, 3, 2, 11, 12, 1]
+  expect captions[0] == "Snap 1 of 12: Back, stitch 7, 1848 g against a limit of 1672 g"
+  expect captions[1] == "Snap 2 of 12: Back, stitch 6, 2559 g against a limit of 1865 g"
+
+  // The button that had the focus has just been disabled.
+  tab.press("escape")
+  wait(1s)
+  expect [0, 3].all(row => seam_reports(tab)[row] == "12 of 12 holding, elastic")
+  expect book(tab) == duchess_book and dares_won(tab) == ["A Glimpse"]
+}
+
+test "the run's latest snap is marked on him and in the gauge, from its first snap on" {
+  set_time_limit(2m)
+  tab = open_show()
+
+  // He's brought to a standstill just short of the rip, so that he hardly moves as it begins.
+  for bow in [0.5, 0.6, 0.65] { strike(tab, Pose { bow }, 2s) }
+  wait(2s)
+  tab.click("Replay")
+  expect tab.count(css(".marked")) == 0
+  for at in [5, 4] {
+    tab.click("Next snap")
+    wait(200ms)
+    expect tab.count(css(".marked")) == 1
+    expect tab.count(css(".seams li:nth-child(4) .gauge > .marked:nth-child({at + 1})")) == 1
+    center = Figure(Pose { bow: 0.65 }).position_of(Spot { place: :seat, at })
+    expect [-19.0, 19.0].all(y => color_at(tab, center + xy(0.0, y)) == "#ff5cf0")
+  }
+
+  tab.click("Close")
+  expect tab.count(css(".marked")) == 0
 }
 
 test "a routine waits for a replay, and the book ends up as if there had been none" {

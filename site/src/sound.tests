@@ -63,3 +63,24 @@ test "muting cuts off a gong that's still ringing, each time, and from another t
     tab.click("Unmute")
   }
 }
+
+test "a replay's snaps sound as they pass, unless it's muted" {
+  set_time_limit(2m)
+  tab = open_show()
+  strike(tab, Pose { reach: 1.0 }, 2s)
+  Speaker.heard = []
+  tab.click("Replay")
+  tab.click("Next snap")
+  wait(1s)
+  expect Speaker.heard == [Cue.snap(:tight, 1)]
+  tab.click("Play")
+  wait(8s)
+  expect Speaker.heard == List.filled_by(10, i => Cue.snap(:tight, i + 1))
+
+  Speaker.heard = []
+  for control in ["Mute", "Play", "Next snap", "Play"] { tab.click(control) }
+  wait(8s)
+  for control in ["Unmute", "Close"] { tab.click(control) }
+  wait(1s)
+  expect Speaker.heard == []
+}

@@ -46,6 +46,7 @@ fn animate(canvas: HTMLCanvasElement) {
 
 fn draw(pen: Pen) {
   picture.draw_scene(pen, performance.shown)
+  if performance.marked is some(spot) { hints.draw_mark(pen, performance.shown.figure(), spot) }
   if performance.replay is not none { return }
   show = performance.now
   match performance.tool {

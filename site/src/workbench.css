@@ -44,6 +44,7 @@ header small { color: var(--muted-foreground) }
 .gauge > .broken { align-items: center; justify-content: center; border-color: transparent; background: none }
 .gauge > .broken > span { display: none }
 .gauge > .broken::after { content: "×"; color: #ff8a75; font-size: 1.1rem }
+.gauge > .marked { border-radius: 3px; outline: 3px solid var(--mark) }
 
 .repairs { display: flex; gap: 8px }
 .repairs .primary { flex: 1 }

@@ -1,7 +1,8 @@
 // The tailor's side of the page: the threads, and a gauge for each seam.
+import ./paint/hints { mark_color }
 import ./paint/seams { color_of }
 import ./performance
-import ./rules/pattern { Place }
+import ./rules/pattern { Place, Spot }
 import ./rules/seam { Fastening }
 import ./rules/thread { Thread }
 
@@ -55,8 +56,10 @@ view SeamRow(place: Place) {
       <strong>{place.label}</strong>
       <small>"{@holding} of {place.count} holding, {@seam.only_thread()?.name else "mixed"}"</small>
     </div>
-    <div class="gauge" aria-hidden="true">
-      for at, fastening in @seam.fastenings key at { <LoadBar fastening={fastening}/> }
+    <div class="gauge" aria-hidden="true" style.--mark={mark_color}>
+      for at, fastening in @seam.fastenings key at {
+        <LoadBar fastening={fastening} is_marked={performance.marked == Spot { place, at }}/>
+      }
     </div>
     <button
       type="button"
@@ -70,11 +73,12 @@ view SeamRow(place: Place) {
 }
 
 // A bar is full when its stitch is at its limit.
-view LoadBar(fastening: Fastening) {
+view LoadBar(fastening: Fastening, is_marked: Bool) {
   percent = min(fastening.load * 100 / fastening.limit, 100)
 
   <span
     class.broken={not fastening.is_holding()}
+    class.marked={is_marked}
     class.full={percent == 100}
     style.--thread={color_of(fastening.thread)}
   >

@@ -1,5 +1,7 @@
-// What's drawn over the show to help the player: where to take hold, and where the needle is.
+// What's drawn over the show to help the player: where to take hold, where the needle is, and
+// which stitch has just gone in a replay.
 import browser
+import ../rules/pattern { Spot }
 import ../rules/thread { Thread }
 import ../shape/figure { Figure }
 import ../shape/vector { Vector, xy }
@@ -7,6 +9,9 @@ import ../show/grip { Handle }
 import ../show/needle { spot_at }
 import ./brush { cutout, flourish, placed, Pen, disc, ink, line, fill, ring, serif, white, write }
 import ./seams { color_of }
+
+// No thread is this color, and nor is anything that he wears.
+pub const mark_color = "#ff5cf0"
 
 pub fn draw_hint(pen: Pen, figure: Figure, handle: Handle, seconds: F64) {
   center = handle.position(figure)
@@ -41,4 +46,9 @@ pub fn draw_needle(pen: Pen, figure: Figure, point: Vector, thread: Thread) {
     flourish(pen, tail, width: 5.0)
     flourish(pen, tail, color_of(thread), 2.8)
   })
+}
+
+pub fn draw_mark(pen: Pen, figure: Figure, spot: Spot) {
+  ring(pen, figure.position_of(spot), 19.0, ink, 9.0)
+  ring(pen, figure.position_of(spot), 19.0, mark_color, 5.0)
 }
