@@ -22,15 +22,17 @@ claim never uses speaker.outlet_of except [speaker.synthesize]
 
 // Every handler changes the suit through one of these, whose claims say which stitches it touches.
 claim never uses Show.tick except [performance.catch_up]
-claim never uses Show.sew except [performance.sew_to, performance.resew, performance.mend]
+claim never uses Show.sew except [performance.sew_to, performance.resew, performance.mend, performance.alter_and_mend]
 claim never uses Show.new except [performance.opening_show, performance.start_over]
 
-// Nothing is mended but by the needle on the stage, or at the workbench.
+// Nothing is mended but by the needle on the stage, at the workbench, or by Alter and mend.
 claim never uses performance.sew_to except [performance.press, performance.drag]
 claim never uses performance.press except [Stage]
 claim never uses performance.drag except [Stage]
 claim never uses performance.resew except [Workbench]
 claim never uses performance.mend except [Workbench]
+claim never uses performance.alter_and_mend except [replaying.alter_and_mend]
+claim never uses replaying.alter_and_mend except [ReplayControls]
 claim never uses performance.start_over except [Workbench]
 
 view Page() {

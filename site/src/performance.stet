@@ -2,7 +2,7 @@
 import ./rules/gentleman { tick_seconds }
 import ./rules/pattern { Place }
 import ./rules/pose { Pose, at_ease }
-import ./rules/suit { Suit, mended_with, nothing_healed, same_sewing, sewn_just_at }
+import ./rules/suit { Suit, altered_and_mended, mended_with, nothing_healed, same_sewing, sewn_just_at }
 import ./rules/thread { Thread }
 import ./shape/vector { Vector }
 import ./show/cue { Cue }
@@ -165,6 +165,18 @@ pub fn mend() {
 
   close_replay()
   @now.mend(@thread)
+}
+
+pub fn alter_and_mend() {
+  claim if old @marked is some(spot) {
+    altered_and_mended(old @now.man.suit, @now.man.suit, spot, @thread) and @replay is none
+  } else {
+    identical(@now, old @now)
+  }
+
+  spot = copy @marked else return
+  close_replay()
+  @now.alter_and_mend(spot, @thread)
 }
 
 pub fn start_over() {

@@ -24,6 +24,11 @@ fn step(direction: Direction) {
   if performance.step(direction) is some(cue) { sound.play(cue) }
 }
 
+pub fn alter_and_mend() {
+  performance.alter_and_mend()
+  Window.focus(@opener)
+}
+
 // This is disabled if there's no run.
 pub view ReplayButton(id: HtmlName, run: Run?, ...button) {
   <button
@@ -59,6 +64,14 @@ pub view ReplayControls() {
           on.click={step(:later)}
         >
           "Next snap"
+        </button>
+        <button
+          type="button"
+          class="primary"
+          disabled={performance.marked is none}
+          on.click={alter_and_mend()}
+        >
+          "Alter and mend"
         </button>
         <button type="button" on.click={close()}>"Close"</button>
       </div>

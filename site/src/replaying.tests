@@ -49,6 +49,7 @@ test "the stage's button replays the top run slowly, which waits at its end" {
   expect not is_replaying(tab) and color_at(tab, hat_when_standing) != ""
   tab.click("Replay")
   expect is_replaying(tab) and holding(tab) == ("12", "1") and caption(tab) == ""
+  expect tab.is_disabled("Alter and mend")
   wait(6600ms)
   expect tab.is_visible("Pause") and color_at(tab, hat_when_standing) == ""
   wait(1s)
@@ -225,4 +226,49 @@ test "the focus goes to the replay's controls, and back to the button that opene
     tab.press_in("Close", "enter")
     expect tab.is_focused(button) and not is_replaying(tab)
   }
+}
+
+// Hails a cab, replays the first run that it causes, and alters the stitch that started that.
+fn alter_after_a_cab(tab: BrowserTab) -> Text {
+  earlier_runs = book(tab).size
+  tab.click("Hail a cab")
+  wait(7s)
+  button = css(".incidents li:nth-last-child({earlier_runs + 1}) button")
+  tab.press_in(button, "enter")
+
+  // From Pause, the next that's enabled is Next snap, and then Alter and mend.
+  for key in ["tab", "enter"] { tab.press(key) }
+  culprit = caption(tab)
+  for key in ["tab", "enter"] { tab.press(key) }
+  expect not is_replaying(tab) and tab.is_disabled("Nothing to mend") and tab.is_focused(button)
+  culprit.cut(':').1 else panic("there was no caption")
+}
+
+test "four alterations, made from the keyboard, get him a cab with nothing broken" {
+  set_time_limit(3m)
+  tab = open_show()
+  expect alter_after_a_cab(tab) == " Sleeve, stitch 2, 1704 g against a limit of 1584 g"
+  expect seam_reports(tab)[1..3] == ["10 of 10 holding, mixed", "5 of 5 holding, tight"]
+  expect alter_after_a_cab(tab) == " Sleeve, stitch 4, 1740 g against a limit of 1672 g"
+  expect alter_after_a_cab(tab) == " Waistcoat, button 3, 2010 g against a limit of 1760 g"
+  expect alter_after_a_cab(tab) == " Waistcoat, button 4, 1844 g against a limit of 1619 g"
+
+  runs = book(tab)
+  tab.click("Hail a cab")
+  wait(7s)
+  expect book(tab) == runs and tab.is_disabled("Nothing to mend")
+}
+
+test "an alteration is in the thread that's chosen during the replay, even if it's been mended" {
+  set_time_limit(2m)
+  tab = after("Hail a cab")
+  tab.click("Tight")
+  tab.click("Mend 15 with tight")
+  for control in ["Replay", "Next snap", "Next snap", "Loose", "Alter and mend"] {
+    tab.click(control)
+  }
+
+  bars = List.filled_by(5, at => css(".seams li:nth-child(3) .gauge > span:nth-child({at + 1})"))
+  expect bars.map(bar => (tab.attribute(bar, "style") else "").contains("#5cc8ff"))
+    == [false, false, false, true, false]
 }

@@ -188,6 +188,16 @@ pub spec fn mended_with(was: Suit, now: Suit, thread: Thread) -> Bool {
   }
 }
 
+// Whether nothing is broken, the marked one is in this thread, and no other's thread has changed.
+pub spec fn altered_and_mended(was: Suit, now: Suit, marked: Spot, thread: Thread) -> Bool {
+  every spot: Spot {
+    if is_real(spot) {
+      now.at(spot).state == :holding
+        and now.at(spot).thread == (if spot == marked { thread } else { was.at(spot).thread })
+    }
+  }
+}
+
 pub spec fn only_the_worst_broke(was: Suit, now: Suit) -> Bool {
   every spot: Spot {
     if is_real(spot) and was.at(spot).state == :holding and now.at(spot).state == :broken {

@@ -2,7 +2,9 @@
 import ../rules/gentleman { Breakage, Gentleman, gives_only_at_the_worst, tick_seconds, wears_on }
 import ../rules/pattern { Place, Spot, all_spots }
 import ../rules/pose { Pose, at_ease }
-import ../rules/suit { Suit, mended_with, nothing_healed, same_sewing, sewn_just_at }
+import ../rules/suit {
+  Suit, altered_and_mended, mended_with, nothing_healed, same_sewing, sewn_just_at,
+}
 import ../rules/thread { Thread }
 import ../shape/figure { Figure }
 import ../shape/gaps { Gaps }
@@ -48,7 +50,7 @@ pub type Show {
   pub readonly cues: List<Cue> = [],
 }
   // Only time and the needle touch the man or his suit, and those methods say how.
-  claim every pub method except [tick, sew, mend] { identical(@man, old @man) }
+  claim every pub method except [tick, sew, mend, alter_and_mend] { identical(@man, old @man) }
 
   // A dare is won only by what happens as time passes, and so never by sewing or mending.
   claim every pub method except [tick] {
@@ -110,6 +112,16 @@ pub fn Show.mend(edit self, thread: Thread) {
   claim mended_with(old @man.suit, @man.suit, thread)
 
   @sew(all_spots().filter(spot => not @man.suit.at(spot).is_holding()), thread)
+}
+
+// Sews one in a thread, broken or not, and every other that's broken in the thread that it had.
+pub fn Show.alter_and_mend(edit self, marked: Spot, thread: Thread) {
+  claim altered_and_mended(old @man.suit, @man.suit, marked, thread)
+
+  @sew([marked], thread)
+  for own in Thread.all {
+    @sew(all_spots().filter(spot => @man.suit.at(spot).thread == own), own)
+  }
 }
 
 pub fn Show.take_cues(edit self) -> List<Cue> { replace(edit @cues, []) }

@@ -87,3 +87,24 @@ test "a scene has the snap of its own tick, and no earlier one" {
 
   expect counts == List.filled_by(10, i => i + 1)
 }
+
+test "an alteration rethreads one, broken or not, and mends the rest in their own threads" {
+  var show = Show()
+  show.sew(Place.seat.spots()[4..8], :tight)
+  show.sew(Place.waistcoat.spots()[..1], :loose)
+  show.hold(Pose { bow: 1.0 })
+  show.wait(3.0)
+  show.hold(Pose { bow: -1.0, reach: 1.0 })
+  show.wait(3.0)
+  was = copy show.man.suit
+  expect Place.all.map(place => was.seam(place).broken_count()) == [12, 0, 5, 12, 0]
+
+  (marked, thread) =
+    (Spot { place: each(Place.seat, Place.leg), at: 5 }, each(Thread.tight, Thread.elastic))
+  show.alter_and_mend(marked, thread)
+  expect show.man.suit.broken_count() == 0 and show.lost_buttons.is_empty()
+  for spot in all_spots() {
+    expect show.man.suit.at(spot).thread
+      == (if spot == marked { thread } else { was.at(spot).thread })
+  }
+}
