@@ -23,12 +23,12 @@ test "the incident book tells of each run, newest first, until there's a new sui
 
 test "a dare is announced once, and stays won through a new suit and a reload" {
   tab = open_show()
-  expect tab.is_visible("Dares (0 of 8)") and tab.count(css(".won")) == 0
+  expect tab.is_visible("Dares (0 of 9)") and tab.count(css(".won")) == 0
   strike(tab, Pose { bow: -1.0 }, 2s)
   expect tab.count(css(".toast"), showing: "Dare won: Dinner Is Served") == 1
   tab.click("New suit")
   tab.reload()
-  expect tab.is_visible("Dares (1 of 8)") and tab.texts(css(".won strong")) == ["Dinner Is Served"]
+  expect tab.is_visible("Dares (1 of 9)") and tab.texts(css(".won strong")) == ["Dinner Is Served"]
   strike(tab, Pose { bow: -1.0 }, 2s)
   expect tab.count(css(".toast")) == 0
 }
@@ -37,7 +37,7 @@ test "a dare is still won, and only once, if the browser won't save it" {
   tab = open_show()
   tab.set_storage_full(true)
   strike(tab, Pose { bow: -1.0 }, 3s)
-  expect tab.is_visible("Dares (1 of 8)") and tab.count(css(".toast"), showing: "Dare won") == 1
+  expect tab.is_visible("Dares (1 of 9)") and tab.count(css(".toast"), showing: "Dare won") == 1
 }
 
 test "two tabs keep each other's dares" {
@@ -46,6 +46,13 @@ test "two tabs keep each other's dares" {
   strike(second, Pose { bow: 0.8 }, 2s)
   expect first.texts(css(".won strong")) == ["A Glimpse", "Dinner Is Served"]
   expect second.texts(css(".won strong")) == ["A Glimpse", "Dinner Is Served"]
+}
+
+test "dares that were won before there was a ninth stay won" {
+  tab = open_show()
+  tab.store(:local, "progress", `{"won":["glimpse","savile_row"]}`)
+  tab.reload()
+  expect tab.is_visible("Dares (2 of 9)") and dares_won(tab) == ["A Glimpse", "Savile Row"]
 }
 
 fn dares_won(tab: BrowserTab) -> List<Text> { tab.texts(css(".won strong")) }
@@ -79,7 +86,7 @@ test "sewing up a seat that split before the back wins nothing" {
   if by_needle { sew_up_seat_by_needle(tab) } else { tab.click("Resew seat") }
   wait(1s)
   expect holding(tab) == ["0", "12", "10"]
-  expect dares_won(tab) == ["A Glimpse"] and tab.is_visible("Dares (1 of 8)")
+  expect dares_won(tab) == ["A Glimpse"] and tab.is_visible("Dares (1 of 9)")
   expect tab.count(css(".toast"), showing: "Stuffing, No Shorts") == 0
 }
 

@@ -244,7 +244,7 @@ fn alter_after_a_cab(tab: BrowserTab) -> Text {
   culprit.cut(':').1 else panic("there was no caption")
 }
 
-test "four alterations, made from the keyboard, get him a cab with nothing broken" {
+test "four alterations, made from the keyboard, win A Stitch in Time" {
   set_time_limit(3m)
   tab = open_show()
   expect alter_after_a_cab(tab) == " Sleeve, stitch 2, 1704 g against a limit of 1584 g"
@@ -253,9 +253,18 @@ test "four alterations, made from the keyboard, get him a cab with nothing broke
   expect alter_after_a_cab(tab) == " Waistcoat, button 3, 2010 g against a limit of 1760 g"
   expect alter_after_a_cab(tab) == " Waistcoat, button 4, 1844 g against a limit of 1619 g"
 
+  // Resewing the leg spoils a cab, though it's put back. The one after is left alone.
   runs = book(tab)
-  tab.click("Hail a cab")
+  for control in ["Hail a cab", "Resew trouser leg", "Tight", "Resew trouser leg"] {
+    tab.click(control)
+  }
+
   wait(7s)
+  tab.click("Hail a cab")
+  wait(5600ms)
+  expect not dares_won(tab).has("A Stitch in Time")
+  wait(800ms)
+  expect dares_won(tab).has("A Stitch in Time")
   expect book(tab) == runs and tab.is_disabled("Nothing to mend")
 }
 

@@ -43,6 +43,11 @@ pub fn Suit.broken_count(self) -> Int {
   @seams.sum(seam => seam.broken_count())
 }
 
+// How many are in a thread other than the one that they were delivered in.
+pub fn Suit.altered_count(self) -> Int {
+  all_spots().count(spot => @at(spot).thread != spot.place.delivered_in)
+}
+
 pub fn Suit.greatest_strain(self) -> F64 {
   var greatest = 0.0
   for seam in @seams {

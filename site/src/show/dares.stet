@@ -12,6 +12,7 @@ pub table Dare | title: Str            | detail: Str {
   duchess      | "Her Grace Is Amused" | "Greet the Duchess with nothing broken."
   rags         | "Rags"                | "Break every stitch and every button."
   savile_row   | "Savile Row"          | "Finish the morning exercises with nothing broken."
+  in_time      | "A Stitch in Time"    | "Hail a cab with nothing broken, and at most four stitches or buttons altered."
 }
 
 pub Dare is Json
@@ -25,9 +26,10 @@ pub fn Dare.is_met(self, show: Show) -> Bool {
       runs.any(run => run.place == :seat and run.count == Place.seat.count and run.is_racing())
     :stuffed => show.attempt == :won
     :suspense => runs.any(run => run.seconds() >= 4.0)
-    :duchess => show.triumph == :duchess
+    :duchess => show.triumph?.routine == :duchess
     :rags => show.man.suit.broken_count() == all_spots().size
-    :savile_row => show.triumph == :exercises
+    :savile_row => show.triumph?.routine == :exercises
+    :in_time => show.triumph is some(act) and act.routine == :cab and act.is_thrifty
   }
 }
 

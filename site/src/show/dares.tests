@@ -95,6 +95,61 @@ test "a player who eases off after each snap keeps the seat ticking for four sec
   expect Dare.suspense.is_met(show)
 }
 
+const culprits = [
+  Spot { place: :sleeve, at: 1 },
+  Spot { place: :sleeve, at: 3 },
+  Spot { place: :waistcoat, at: 2 },
+  Spot { place: :waistcoat, at: 3 },
+]
+
+fn altered_for_a_cab() -> Show {
+  var show = Show()
+  show.sew(culprits, :elastic)
+  show
+}
+
+test "four alterations win A Stitch in Time as the cab ends" {
+  var show = altered_for_a_cab()
+  show.perform(:cab)
+  expect met_within(edit show, 5.9) == [] and met_within(edit show, 0.2) == [:in_time]
+}
+
+test "a fifth alteration spoils a cab, even if it's put back before any time has passed" {
+  var show = altered_for_a_cab()
+  show.perform(:cab)
+  _ = met_within(edit show, each(0.0, 0.5, 5.9))
+  spots = Place.leg.spots()[..each(1, 10)]
+  show.sew(spots, :elastic)
+  show.sew(spots, :tight)
+  expect met_within(edit show, 7.0) == [] and show.incidents.runs.is_empty()
+
+  // The next cab is judged afresh.
+  expect met_by(:cab, show) == [:in_time]
+}
+
+test "a fifth alteration counts if it's there as the cab begins, and tight is one in the seat" {
+  var show = altered_for_a_cab()
+  show.sew(Place.seat.spots()[..1], :tight)
+  show.perform(:cab)
+  show.sew(Place.seat.spots(), :loose)
+  expect met_within(edit show, 7.0) == [] and show.incidents.runs.is_empty()
+}
+
+test "whole seams in elastic get him a cab unbroken, but win nothing" {
+  var show = sewn_with([:tight, :elastic, :elastic, :loose, :tight])
+  show.perform(:cab)
+  expect met_within(edit show, 7.0) == [] and show.incidents.runs.is_empty()
+}
+
+test "a cab in which one snapped wins nothing, though that's altered at once and no more go" {
+  var show = Show()
+  show.sew(culprits[..3], :elastic)
+  show.perform(:cab)
+  while show.snap is none { show.tick() }
+  show.alter_and_mend(culprits[3], :elastic)
+  expect met_within(edit show, 7.0) == [] and show.man.suit.broken_count() == 0
+}
+
 // Bows and stretches until this many stitches are broken in the back.
 fn rip_back_to(edit show: Show, broken: Int) {
   show.hold(Pose { bow: 1.0, reach: 1.0 })

@@ -20,8 +20,11 @@ import ./mood { Mood }
 import ./routine { Routine }
 import ./scene { Scene, Snap, breathing }
 
-// A routine that's under way. It's spotless if nothing has been broken at any point in it.
-pub data Act { routine: Routine, began: F64, is_spotless: Bool }
+// A routine that's under way. It's spotless if nothing has been broken at any point in it, and
+// thrifty if the suit has never had more than a few alterations in it.
+pub data Act { routine: Routine, began: F64, is_spotless: Bool, is_thrifty: Bool }
+
+const thrifty_alterations = 4
 
 pub type Show {
   pub readonly seconds: F64 = 0.0,
@@ -41,7 +44,7 @@ pub type Show {
   pub readonly act: Act? = none,
 
   // The last routine that he finished spotlessly.
-  pub readonly triumph: Routine? = none,
+  pub readonly triumph: Act? = none,
 
   // How the player is getting on with ripping the back while the trousers hold.
   pub readonly attempt: Attempt = :idle,
@@ -66,6 +69,11 @@ pub type Show {
   }
   claim every pub method except [tick] { @attempt == old @attempt }
 
+  // An act is spotless and thrifty only while the suit is, and neither comes back once it's lost.
+  claim if @act is some(act) and act.is_spotless { @man.suit.broken_count() == 0 }
+  claim if @act is some(act) and act.is_thrifty { @man.suit.altered_count() <= 4 }
+  claim every pub method except [perform] { is_no_better(old @act, @act) }
+
 pub fn Show.new() -> Show {
   claim every dare: Dare { not dare.is_met(result) }
   claim result.man.suit.broken_count() == 0
@@ -79,7 +87,13 @@ pub fn Show.hold(edit self, pose: Pose) {
 }
 
 pub fn Show.perform(edit self, routine: Routine) {
-  @act = Act { routine, began: @seconds, is_spotless: @man.suit.broken_count() == 0 }
+  @act = Act {
+    routine,
+    began: @seconds,
+    is_spotless: @man.suit.broken_count() == 0,
+    is_thrifty: @man.suit.altered_count() <= thrifty_alterations,
+  }
+
   @mood.say(routine.opening)
 }
 
@@ -101,6 +115,7 @@ pub fn Show.sew(edit self, spots: [Spot], thread: Thread) {
     fastening = @man.suit.at(spot)
     if fastening.is_holding() and fastening.thread == thread { continue }
     @man.sew(spot, thread)
+    if @man.suit.altered_count() > thrifty_alterations and edit @act is some(act) { act.is_thrifty = false }
     @incidents.note_sewing(spot.place)
     @lost_buttons.retain(button => button.spot != spot)
     if not @cues.has(:stitch) { @cues.push(:stitch) }
@@ -149,6 +164,11 @@ pub fn Show.tick(edit self, pulled: Pose? = none) {
   // An unspoiled one is won when all of the back is broken, and then stays won.
   claim Dare.stuffed.is_met(self)
     == (Dare.stuffed.is_met(old self) or (old @attempt == :clean and torn_in_back(@man.suit) == 12))
+
+  // "A Stitch in Time" is won only as a cab that's still spotless and thrifty comes to its end.
+  claim if Dare.in_time.is_met(self) and not Dare.in_time.is_met(old self) {
+    old @act is some(Act { routine: :cab, is_spotless: true, is_thrifty: true, .. }) and @act is none
+  }
 
   @seconds += tick_seconds
   @snap = none
@@ -211,7 +231,7 @@ fn Show.follow_routine(edit self) {
 fn Show.finish(edit self, act: Act) {
   @hold(at_ease)
   if act.is_spotless {
-    @triumph = act.routine
+    @triumph = act
     @mood.say(act.routine.boast)
   }
 }
@@ -231,6 +251,15 @@ pub fn Show.scene(self) -> Scene {
     routine: @act?.routine,
     snap: @snap,
   }
+}
+
+// Whether the act is over, or else is the same one, with nothing regained.
+spec fn is_no_better(was: Act?, now: Act?) -> Bool {
+  after = now else return true
+  before = was else return false
+  after.routine == before.routine
+    and (before.is_spotless or not after.is_spotless)
+    and (before.is_thrifty or not after.is_thrifty)
 }
 
 spec fn torn_in_back(suit: Suit) -> Int { suit.seam(:back).broken_count() }
