@@ -63,7 +63,7 @@ main button[type][aria-pressed=true] { background: var(--primary); color: var(--
 
 .replay, .posing, aside { background: var(--paper); border-radius: var(--radius) }
 .replay { grid-area: replay; display: grid; gap: 6px; margin-top: 10px; padding: 8px 16px }
-.replay p { min-height: 1lh; text-align: center; font: 600 1.1rem/1.25 var(--font-heading) }
+.replay p { min-height: 1lh; margin: 0; text-align: center; text-wrap: balance; font: 600 1.1rem/1.25 var(--font-heading) }
 .replay > div { display: flex; flex-wrap: wrap; gap: 6px; justify-content: center }
 #play { min-width: 6.2em }
 
@@ -90,21 +90,22 @@ hgroup p { font: italic 1rem var(--font-heading) }
 
 /* On a phone the stage stays in view, and the controls scroll under it. */
 @media (max-width: 52rem) {
-  html { scroll-padding-top: 56dvh }
+  html { --stage-height: min(54dvh, 112vw); scroll-padding-top: 56dvh }
+  html:has(.replay) { scroll-padding-top: calc(var(--stage-height) + 8.5rem) }
   main { display: flex; flex-direction: column; gap: 6px; height: auto; padding: 0 6px 6px }
 
   .stage {
     position: sticky;
     top: 0;
     z-index: 1;
-    height: min(54dvh, 112vw);
+    height: var(--stage-height);
     margin-inline: -6px;
     border-radius: 0;
     box-shadow: 0 6px #23141c;
   }
 
-  .replay, .posing { margin: 0 }
-  .posing { padding: 10px }
+  .replay { top: calc(var(--stage-height) + 6px) }
+  .posing { margin: 0; padding: 10px }
   .routines button { padding-inline: 4px }
   .tools { flex-direction: column; inset: auto auto 6px 6px }
   .extras { flex-direction: column; inset: auto 6px 6px auto }
@@ -114,6 +115,7 @@ hgroup p { font: italic 1rem var(--font-heading) }
 /* A phone on its side has no height to spare, so the controls go beside the stage if both fit. */
 @media (max-height: 32rem) and (min-width: 35rem) {
   html { scroll-padding-top: 0 }
+  html:has(.replay) { scroll-padding-top: 8.5rem }
 
   main {
     display: flex;
@@ -126,5 +128,30 @@ hgroup p { font: italic 1rem var(--font-heading) }
   }
 
   .stage { position: fixed; inset: 6px calc(23rem + 12px) 6px 6px; height: auto; margin: 0 }
-  .replay, .posing { margin: 0 }
+  .replay { top: 6px }
+  .posing { margin: 0 }
+}
+
+/* Where there's little width, the caption has two lines to itself, and the buttons take two rows. */
+@media (max-width: 66rem), (max-height: 32rem) {
+  .replay { gap: 4px; padding: 4px 6px 6px }
+  .replay p { min-height: 2lh; align-content: center; font-size: 1rem }
+  .replay > div { display: grid; grid-template-columns: repeat(3, auto); gap: 4px; justify-content: stretch }
+  .replay .primary { grid-column: span 2 }
+  .replay button { padding-inline: 4px }
+}
+
+/* On a phone, either way up, a replay's controls stay in view. */
+@media (max-width: 52rem), (max-height: 32rem) {
+  .replay { position: sticky; z-index: 1; margin: 0; box-shadow: 0 0 0 6px #23141c }
+
+  /* They're in view already, so giving one the focus needn't scroll the page. */
+  .stage button, .replay button { scroll-margin-top: -100dvh }
+}
+
+/* In a window this small they would hide everything else, so they scroll with it. */
+@media (height < 22rem) and (width < 35rem) {
+  html:has(.replay) { scroll-padding-top: 56dvh }
+  .replay { position: static }
+  .replay button { scroll-margin-top: 0 }
 }

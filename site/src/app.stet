@@ -22,7 +22,14 @@ claim never uses speaker.outlet_of except [speaker.synthesize]
 
 // Every handler changes the suit through one of these, whose claims say which stitches it touches.
 claim never uses Show.tick except [performance.catch_up]
-claim never uses Show.sew except [performance.sew_to, performance.resew, performance.mend, performance.alter_and_mend]
+
+claim never uses Show.sew except [
+  performance.sew_to,
+  performance.resew,
+  performance.mend,
+  performance.alter_and_mend,
+]
+
 claim never uses Show.new except [performance.opening_show, performance.start_over]
 
 // Nothing is mended but by the needle on the stage, at the workbench, or by Alter and mend.

@@ -1,5 +1,5 @@
-import test_tabs { css, wait }
-import ./helpers { canvas, color_at, open_show, point_at, sliders }
+import test_tabs { BoundingBox, css, wait }
+import ./helpers { canvas, color_at, open_show, point_at, replay_button, sliders }
 import ./shape/vector { xy }
 
 with test_tabs
@@ -44,6 +44,37 @@ test "in a window of any shape, the stage has room and nothing spills sideways" 
       stage = tab.bounding_box(canvas)
       expect min(stage.width, stage.height) >= 130.0 and not tab.overflows_horizontally(css("html"))
     }
+  }
+}
+
+fn is_within(box: BoundingBox, width: Int, height: Int) -> Bool {
+  0.0 <= box.x <= F64(width) - box.width and 0.0 <= box.y <= F64(height) - box.height
+}
+
+test "a replay that's opened from the book has its stage, caption and controls in view together" {
+  set_time_limit(3m)
+  tab = open_show()
+  tab.click("Hail a cab")
+  wait(7s)
+  for (width, height) in [(390, 800), (320, 480), (844, 390), (560, 256), (833, 560), (1280, 800)] {
+    tab.resize(width, height)
+    button = replay_button(tab, "Sleeve")
+    tab.click(button)
+    wait(200ms)
+    controls = tab.bounding_box(css(".replay"))
+    tab.press("tab")
+    tab.press("enter")
+    wait(200ms)
+    expect tab.is_visible("Snap 1 of 10: Sleeve, stitch 2, 1704 g against a limit of 1584 g")
+
+    // The caption doesn't move the buttons as it appears.
+    expect tab.bounding_box(css(".replay")) == controls
+    stage = tab.bounding_box(canvas)
+    parts = tab.bounding_boxes(css(".replay p, .replay button"))
+    expect is_within(stage, width, height) and parts.size == 6
+    expect parts.all(part => is_within(part, width, height) and not part.overlaps(stage))
+    expect not tab.overflows_horizontally(css("html"))
+    tab.press("escape")
   }
 }
 

@@ -3,7 +3,7 @@
 ol { margin: 0; padding: 0; list-style: none }
 li { display: flex; gap: 10px; margin: 0; padding: 5px 0; border-bottom: 1px dashed var(--rule); font-size: 0.93rem }
 .incidents li { align-items: center }
-.incidents p { flex: 1; display: flex; gap: 10px; line-height: 1.25 }
+.incidents p { flex: 1; display: flex; gap: 10px; margin: 0; line-height: 1.25 }
 .incidents strong { flex: 0 0 5.6rem }
 
 section { flex: 1; display: flex; flex-direction: column; min-height: 10rem }
