@@ -22,6 +22,9 @@ main {
   background: none;
 }
 
+/* A replay's controls take their room from the stage. */
+main:has(.replay) { grid-template-rows: minmax(12rem, 1fr) auto auto }
+
 main button:not(.primary, [role=tab], .toast *) { background: #fffaf0; border: 1px solid var(--rule) }
 main button:not(.primary, [role=tab], .toast *):hover:enabled { border-color: var(--primary) }
 main button[type][aria-pressed=true] { background: var(--primary); color: var(--primary-foreground) }
@@ -85,7 +88,9 @@ hgroup { text-align: center }
 hgroup h1 { font-size: 2.1rem; line-height: 1.1; color: var(--primary-text) }
 hgroup p { font: italic 1rem var(--font-heading) }
 
-.toast { background: #1e7040; color: #fffaf0; font: 600 1.1rem var(--font-heading) }
+/* Notices hang in the stage's top right corner, clear of the ledger and the Replay sign. */
+.toasts { --toasts-inset: 10px calc(24rem + 26px) auto auto; width: auto; max-width: calc(100% - 7.5rem) }
+.toast { padding-block: 6px; background: #1e7040; color: #fffaf0; font: 600 1.1rem var(--font-heading) }
 .toast button { color: inherit }
 
 /* On a phone the stage stays in view, and the controls scroll under it. */
@@ -106,6 +111,10 @@ hgroup p { font: italic 1rem var(--font-heading) }
 
   .replay { top: calc(var(--stage-height) + 6px) }
   .posing { margin: 0; padding: 10px }
+
+  /* The list has a height of its own in its style attribute, which would let it hang below the stage. */
+  .toasts { --toasts-inset: 0 6px auto auto; max-height: var(--stage-height) !important; overflow-y: auto }
+  .toast { font-size: 1rem }
   .routines button { padding-inline: 4px }
   .tools { flex-direction: column; inset: auto auto 6px 6px }
   .extras { flex-direction: column; inset: auto 6px 6px auto }
@@ -130,6 +139,15 @@ hgroup p { font: italic 1rem var(--font-heading) }
   .stage { position: fixed; inset: 6px calc(23rem + 12px) 6px 6px; height: auto; margin: 0 }
   .replay { top: 6px }
   .posing { margin: 0 }
+
+  .toasts {
+    --toasts-inset: 4px calc(23rem + 18px) auto auto;
+    max-width: calc(100% - 23rem - 30px);
+    max-height: calc(100dvh - 2.8rem - 12px) !important;
+    overflow-y: auto;
+  }
+
+  html:has(.replay) .toasts { --toasts-inset: 2.8rem calc(23rem + 18px) auto auto }
 }
 
 /* Where there's little width, the caption has two lines to itself, and the buttons take two rows. */

@@ -1,5 +1,6 @@
-import test_tabs { BoundingBox, css, wait }
-import ./helpers { canvas, color_at, open_show, point_at, replay_button, sliders }
+import test_tabs { BoundingBox, becomes_true, css, wait }
+import ./helpers { canvas, color_at, open_show, point_at, replay_button, sliders, strike }
+import ./rules/pose { Pose }
 import ./shape/vector { xy }
 
 with test_tabs
@@ -75,6 +76,28 @@ test "a replay that's opened from the book has its stage, caption and controls i
     expect parts.all(part => is_within(part, width, height) and not part.overlaps(stage))
     expect not tab.overflows_horizontally(css("html"))
     tab.press("escape")
+  }
+}
+
+test "the notices of three dares keep to the stage, clear of the ledger and the Replay sign" {
+  set_time_limit(3m)
+  tab = open_show()
+  strike(tab, Pose { bow: -1.0 }, 1400ms)
+  strike(tab, Pose { bow: 1.0, squat: 1.0, reach: 1.0 }, 0s)
+  expect becomes_true(4s, () => tab.count(css(".toast")) == 3)
+  tab.click("Replay")
+  for (width, height) in [(1280, 800), (833, 513), (390, 800), (320, 256), (844, 390), (560, 256)] {
+    tab.resize(width, height)
+    tab.click("Incident book")
+    (stage, notices) = (tab.bounding_box(canvas), tab.bounding_box(css(".toasts")))
+    expect tab.count(css(".toast")) == 3
+      and notices.height > 90.0
+      and is_within(notices, width, height)
+    expect notices.x + notices.width <= stage.x + stage.width
+    expect notices.y + notices.height <= stage.y + stage.height
+    for other in [css("[aria-label=Ledger] .sheet"), css(".replay-sign")] {
+      expect not notices.overlaps(tab.bounding_box(other))
+    }
   }
 }
 
