@@ -2,7 +2,8 @@
 import browser
 import ../shape/vector { Vector, eased, xy }
 import ../show/buttons { Button, gong_center, gong_radius }
-import ../show/fuss { Fuss, Scrap, Word, scrap_seconds }
+import ../show/fuss { Fuss, Scrap, scrap_seconds }
+import ../show/words { Word }
 import ./brush {
   Pen, disc, fill, flourish, ink, line, oval, patch, placed, ring, serif, stroke, white, write,
 }
@@ -59,7 +60,7 @@ fn draw_scrap(pen: Pen, scrap: Scrap) {
 }
 
 fn draw_word(pen: Pen, word: Word) {
-  placed(pen, word.position - xy(0.0, 22.0 * word.age), word.tilt, () => {
+  placed(pen, word.position, word.tilt, () => {
     size = 0.4 + 0.6 * eased(word.age / 0.08)
     pen.scale(size, size)
     pen.global_alpha = eased((word.lifetime() - word.age) / 0.2)
@@ -68,8 +69,9 @@ fn draw_word(pen: Pen, word: Word) {
       pen,
       word.text,
       Vector {},
-      if word.size > 30.0 { "#ffd84d" } else { white },
+      if word.is_loud() { "#ffd84d" } else { white },
       outline: word.size / 10.0,
+      widest: word.width(),
     )
   })
 }

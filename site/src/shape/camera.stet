@@ -1,10 +1,12 @@
 // How the stage fits into a canvas of any shape.
+import ./bounds { Bounds }
 import ./vector { Vector, xy }
 
 // This much of the stage is always in view, round this point.
 pub const least_width = 680.0
 const least_height = 740.0
 const center = xy(50.0, -325.0)
+pub const always_in_view = Bounds { center, reach: xy(least_width, least_height) / 2.0 }
 
 // The canvas's size, in the page's pixels.
 pub data Camera { width: F64 = least_width, height: F64 = least_height }

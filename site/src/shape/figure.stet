@@ -2,6 +2,7 @@
 import math { pi }
 import ../rules/pattern { Place, Spot }
 import ../rules/pose { Pose }
+import ./bounds { Bounds }
 import ./curve
 import ./limb { Limb }
 import ./vector { Vector, eased, heading, xy }
@@ -70,6 +71,9 @@ pub fn Figure.head_angle(self) -> F64 { @trunk.tip_angle() * 0.68 }
 pub fn Figure.head(self) -> Vector {
   @trunk.at(xy(14.0, trunk_length)) + heading(@head_angle()) * 48.0
 }
+
+// This takes in his moustache, at any tilt of his head.
+pub fn Figure.face(self) -> Bounds { Bounds { center: @head(), reach: xy(84.0, 84.0) } }
 
 pub fn Figure.hand(self) -> Vector { @arm.at(xy(0.0, arm_length + 22.0)) }
 

@@ -4,21 +4,17 @@ import ../rules/thread { Thread }
 import ../shape/figure { Figure }
 import ../shape/vector { Vector, heading, xy }
 import ./incidents { Run }
-
-pub data Word { text: Text, position: Vector, size: F64, tilt: F64, age: F64 = 0.0 }
+import ./words { Word }
 
 // A scrap is a snippet of thread, or else a tuft of stuffing.
 pub data Scrap { thread: Thread?, position: Vector, velocity: Vector, spin: F64, age: F64 = 0.0 }
 
 pub const scrap_seconds = 1.8
 
-// A loud word lingers.
-pub fn Word.lifetime(self) -> F64 { 0.25 + @size / 60.0 }
-
 pub data Fuss { words: List<Word> = [], scraps: List<Scrap> = [] }
 
 pub fn Fuss.exclaim(edit self, text: Str, position: Vector, size: F64, tilt: F64) {
-  @words.push(Word { text, position: xy(position.x.clamp(-185.0, 270.0), position.y), size, tilt })
+  @words.push(Word { text, position, size, tilt })
 }
 
 pub fn Fuss.add_snap(edit self, figure: Figure, spot: Spot, thread: Thread, run: Run) {
@@ -62,7 +58,11 @@ fn noise_of(spot: Spot, thread: Thread, run: Run) -> (Text, F64)? {
 }
 
 pub fn Fuss.settle(edit self, seconds: F64) {
-  for edit word in @words { word.age += seconds }
+  for edit word in @words {
+    word.age += seconds
+    word.position.y -= 22.0 * seconds
+  }
+
   for edit scrap in @scraps {
     scrap.age += seconds
     weight = if scrap.thread is none { 170.0 } else { 520.0 }

@@ -19,6 +19,7 @@ import ./incidents { Incidents, Run }
 import ./mood { Mood }
 import ./routine { Routine }
 import ./scene { Scene, Snap, breathing }
+import ./words { spread_out }
 
 // A routine that's under way. It's spotless if nothing has been broken at any point in it, and
 // thrifty if the suit has never had more than a few alterations in it.
@@ -115,7 +116,10 @@ pub fn Show.sew(edit self, spots: [Spot], thread: Thread) {
     fastening = @man.suit.at(spot)
     if fastening.is_holding() and fastening.thread == thread { continue }
     @man.sew(spot, thread)
-    if @man.suit.altered_count() > thrifty_alterations and edit @act is some(act) { act.is_thrifty = false }
+    if @man.suit.altered_count() > thrifty_alterations and edit @act is some(act) {
+      act.is_thrifty = false
+    }
+
     @incidents.note_sewing(spot.place)
     @lost_buttons.retain(button => button.spot != spot)
     if not @cues.has(:stitch) { @cues.push(:stitch) }
@@ -167,7 +171,8 @@ pub fn Show.tick(edit self, pulled: Pose? = none) {
 
   // "A Stitch in Time" is won only as a cab that's still spotless and thrifty comes to its end.
   claim if Dare.in_time.is_met(self) and not Dare.in_time.is_met(old self) {
-    old @act is some(Act { routine: :cab, is_spotless: true, is_thrifty: true, .. }) and @act is none
+    old @act is some(Act { routine: :cab, is_spotless: true, is_thrifty: true, .. })
+      and @act is none
   }
 
   @seconds += tick_seconds
@@ -184,6 +189,7 @@ pub fn Show.tick(edit self, pulled: Pose? = none) {
   @mood.follow(@man, tick_seconds)
   @fly_buttons()
   @fuss.settle(tick_seconds)
+  if not @fuss.words.is_empty() { @fuss.words = spread_out(@fuss.words, @figure()) }
 }
 
 fn Show.react_to_snap(edit self, broke: Breakage) {

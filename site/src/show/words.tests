@@ -1,0 +1,47 @@
+import ../rules/pose { Pose }
+import ./routine { Routine }
+import ./show { Show }
+
+// Plays on, checking the words at each tick, and lists the loud ones as they appear.
+fn watch(edit show: Show, ticks: Int) -> List<Text> {
+  var seen = List<Text>()
+  for _ in 0..ticks {
+    show.tick()
+    for i, word in show.fuss.words {
+      expect always_in_view.contains(word.bounds())
+        and not word.bounds().overlaps(show.figure().face())
+      expect not show.fuss.words[..i].any(older => older.bounds().overlaps(word.bounds()))
+      if word.is_loud() and word.age < 0.01 { seen.push(word.text) }
+    }
+  }
+
+  seen
+}
+
+test "as he hails a cab, there's room for every word" {
+  var show = Show()
+  show.perform(:cab)
+  expect watch(edit show, 720) == ["RRRRIP!", "POP!", "PTOO!", "PING!", "POP!", "PTOO!"]
+}
+
+test "in every routine, the words keep off his face and off each other" {
+  var show = Show()
+  show.perform(each(Routine.duchess, Routine.sixpence, Routine.exercises))
+  expect watch(edit show, 1100).has("RRRRIP!")
+}
+
+type Tenths = Int where 0 <= it <= 10
+
+test "they do so however he's flung about" (aims: [(Tenths, Tenths, Tenths); 4]) {
+  var show = Show()
+  for (bow, squat, reach) in aims {
+    show.hold(Pose { bow: F64(5 - bow) / 5.0, squat: F64(squat) / 10.0, reach: F64(reach) / 10.0 })
+    _ = watch(edit show, 80)
+  }
+}
+
+test "a word that's in nobody's way stays put, and the newest give way in a crowd" {
+  word = Word { text: "RRRRIP!", position: xy(230.0, -100.0), size: 54.0, tilt: 0.0 }
+  crowd = spread_out(List.filled(40, word), Figure(Pose {}))
+  expect crowd[0] == word and 4 < crowd.size < 40
+}
