@@ -2,7 +2,9 @@
 import ./rules/gentleman { tick_seconds }
 import ./rules/pattern { Place }
 import ./rules/pose { Pose, at_ease }
-import ./rules/suit { Suit, altered_and_mended, mended_with, nothing_healed, same_sewing, sewn_just_at }
+import ./rules/suit {
+  Suit, altered_and_mended, mended_with, nothing_healed, same_sewing, sewn_just_at,
+}
 import ./rules/thread { Thread }
 import ./shape/vector { Vector }
 import ./show/cue { Cue }
@@ -88,7 +90,9 @@ pub fn press(pointer: Int, point: Vector) {
   // A press only closes a replay, since it wasn't aimed at the real suit.
   claim @replay is none
   claim if old @replay is not none {
-    identical(@now, old @now) and identical(@grips, old @grips) and identical(@needles, old @needles)
+    identical(@now, old @now)
+      and identical(@grips, old @grips)
+      and identical(@needles, old @needles)
   }
 
   if @replay is not none { return close_replay() }

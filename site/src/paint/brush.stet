@@ -115,7 +115,14 @@ pub fn plump(pen: Pen, outline: [Vector], depth: F64) {
 }
 
 // Writes in the pen's font, centered on a point, and squeezed if it's wider than `widest`.
-pub fn write(pen: Pen, text: Str, center: Vector, color: Str, outline: F64 = 0.0, widest: F64 = 1000.0) {
+pub fn write(
+  pen: Pen,
+  text: Str,
+  center: Vector,
+  color: Str,
+  outline: F64 = 0.0,
+  widest: F64 = 1000.0,
+) {
   pen.text_align = :center
   pen.text_baseline = :middle
   if outline > 0.0 {

@@ -27,6 +27,15 @@ pub data Act { routine: Routine, began: F64, is_spotless: Bool, is_thrifty: Bool
 
 const thrifty_alterations = 4
 
+fn Act.note_sewing(edit self, suit: Suit) {
+  claim identical(self, Act {
+    ..old self,
+    is_thrifty: old @is_thrifty and suit.altered_count() <= 4,
+  })
+
+  if suit.altered_count() > thrifty_alterations { @is_thrifty = false }
+}
+
 pub type Show {
   pub readonly seconds: F64 = 0.0,
   pub readonly man: Gentleman = Gentleman(),
@@ -116,10 +125,7 @@ pub fn Show.sew(edit self, spots: [Spot], thread: Thread) {
     fastening = @man.suit.at(spot)
     if fastening.is_holding() and fastening.thread == thread { continue }
     @man.sew(spot, thread)
-    if @man.suit.altered_count() > thrifty_alterations and edit @act is some(act) {
-      act.is_thrifty = false
-    }
-
+    if edit @act is some(act) { act.note_sewing(@man.suit) }
     @incidents.note_sewing(spot.place)
     @lost_buttons.retain(button => button.spot != spot)
     if not @cues.has(:stitch) { @cues.push(:stitch) }
@@ -181,6 +187,7 @@ pub fn Show.tick(edit self, pulled: Pose? = none) {
   strain_before = @man.suit.greatest_strain()
   if @man.tick(pulled else @held) is some(broke) {
     @attempt = @attempt.after_snap(broke.spot.place, @man.suit)
+    if edit @act is some(act) { act.is_spotless = false }
     @react_to_snap(broke)
   }
 
@@ -197,7 +204,6 @@ fn Show.react_to_snap(edit self, broke: Breakage) {
   run = @incidents.record(spot.place, @seconds)
   @fuss.add_snap(figure, spot, thread, run)
   @mood.startle(spot.place, run.id)
-  if edit @act is some(act) { act.is_spotless = false }
   if spot.place.has_buttons() { @lost_buttons.push(Button(figure, spot, thread)) }
   snap = Snap { broke, run }
   @cues.push(snap.cue())

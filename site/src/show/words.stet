@@ -28,10 +28,7 @@ pub fn Word.bounds(self) -> Bounds {
 
 // Moves each word clear of his face, his seams and the older words. One that finds no room goes.
 pub fn spread_out(words: [Word], figure: Figure) -> List<Word> {
-  claim every i, word in result {
-    not word.bounds().overlaps(figure.face())
-      and every older in result[..i] { not word.bounds().overlaps(older.bounds()) }
-  }
+  claim are_clear(result, figure.face())
 
   var taken = Place.all.map(
     place => Bounds.between(figure.on_seam(place, 0.0), figure.on_seam(place, 1.0), 12.0)
@@ -39,6 +36,10 @@ pub fn spread_out(words: [Word], figure: Figure) -> List<Word> {
   taken.push(figure.face())
   var placed = List<Word>()
   for word in words {
+    invariant taken.size == placed.size + 6 and identical(taken[5], figure.face())
+    invariant every i, it in placed { identical(taken[i + 6], it.bounds()) }
+    invariant are_clear(placed, figure.face())
+
     moved = moved_clear_of(taken, word) else continue
     taken.push(moved.bounds())
     placed.push(moved)
@@ -49,6 +50,10 @@ pub fn spread_out(words: [Word], figure: Figure) -> List<Word> {
 
 // The nearest places come first, and close together, so that he nudges a word along as he moves.
 fn moved_clear_of(taken: [Bounds], word: Word) -> Word? {
+  claim if result is some(moved) {
+    every it in taken { not moved.bounds().overlaps(it) }
+  }
+
   for ring in 0..26 {
     for turn in 0..24 {
       moved = Word {
@@ -64,4 +69,11 @@ fn moved_clear_of(taken: [Bounds], word: Word) -> Word? {
   }
 
   none
+}
+
+spec fn are_clear(words: [Word], face: Bounds) -> Bool {
+  every i, word in words {
+    not word.bounds().overlaps(face)
+      and every older in 0..i { not word.bounds().overlaps(words[older].bounds()) }
+  }
 }
