@@ -42,6 +42,13 @@ for (const mode of ["light", "dark"]) {
     await new Promise(go => setTimeout(go, 100));
   }
 
+  // A replay that's paused at a snap has its sign, its caption and its controls.
+  while (!find(".replay p")?.textContent) {
+    const next = [...frame.contentDocument.querySelectorAll("button")].find(it => it.textContent == "Next snap");
+    (next ?? find("#replay-latest")).click();
+    await new Promise(go => setTimeout(go, 100));
+  }
+
   for (const animation of frame.contentDocument.getAnimations()) animation.cancel();
 
   for (const element of frame.contentDocument.querySelectorAll("body :not(script, .sr-only)")) {

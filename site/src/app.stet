@@ -4,6 +4,8 @@ import ./paint/head
 import ./performance
 import ./posing { Posing }
 import ./replaying { ReplayControls }
+import ./show/film { Film }
+import ./show/replay { Replay }
 import ./show/show { Show }
 import ./sound
 import ./speaker { Speaker, WebAudio }
@@ -31,6 +33,10 @@ claim never uses Show.sew except [
 ]
 
 claim never uses Show.new except [performance.opening_show, performance.start_over]
+
+// The film gets its scenes only as the real show ticks, and a replay gets them only from the film.
+claim never uses Film.shoot except [performance.catch_up]
+claim never uses Replay.of except [performance.open_replay]
 
 // Nothing is mended but by the needle on the stage, at the workbench, or by Alter and mend.
 claim never uses performance.sew_to except [performance.press, performance.drag]

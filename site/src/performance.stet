@@ -13,6 +13,7 @@ import ./show/grip { Grip, Handle, handle_at }
 import ./show/needle { spots_along }
 import ./show/replay { Direction, Replay }
 import ./show/routine { Routine }
+import ./show/scene { Scene }
 import ./show/show { Show }
 
 pub var now = opening_show()
@@ -71,7 +72,7 @@ pub fn toggle_routine(chosen: Routine) {
 }
 
 pub fn pick_up(chosen: Tool) {
-  claim @now.man.suit == old @now.man.suit
+  claim identical(@now, old @now) and identical(@replay, old @replay)
 
   let_go_of_everything()
   @tool = chosen
@@ -107,7 +108,7 @@ pub fn drag(pointer: Int, point: Vector) {
   claim if old @needles.has(pointer) {
     sewn_just_at(old @now.man.suit, @now.man.suit, passed, old @thread)
   } else {
-    @now.man.suit == old @now.man.suit and identical(@needles, old @needles)
+    identical(@now, old @now) and identical(@needles, old @needles)
   }
 
   if @needles.has(pointer) { sew_to(pointer, point) }
@@ -118,7 +119,7 @@ pub fn drag(pointer: Int, point: Vector) {
 }
 
 pub fn let_go(pointer: Int) {
-  claim @now.man.suit == old @now.man.suit
+  claim identical(@now, old @now)
   claim not @grips.has(pointer) and not @needles.has(pointer)
 
   @grips.swap_remove(pointer)
@@ -126,7 +127,7 @@ pub fn let_go(pointer: Int) {
 }
 
 pub fn let_go_of_everything() {
-  claim @now.man.suit == old @now.man.suit
+  claim identical(@now, old @now)
   claim @grips.is_empty() and @needles.is_empty()
 
   @grips = Map()
@@ -152,7 +153,7 @@ fn sew_to(pointer: Int, point: Vector) {
 }
 
 pub fn choose(chosen: Thread) {
-  claim @now.man.suit == old @now.man.suit
+  claim identical(@now, old @now) and identical(@replay, old @replay)
 
   @thread = chosen
 }
@@ -185,6 +186,7 @@ pub fn alter_and_mend() {
 
 pub fn start_over() {
   claim @now.man.suit == Suit() and @replay is none
+  claim every scene: Scene { not @film.has(scene) }
 
   close_replay()
   let_go_of_everything()
@@ -195,6 +197,9 @@ pub fn start_over() {
 // Replays the run in the book that has this id.
 pub fn open_replay(id: Int) {
   claim identical(@now, old @now) and @grips.is_empty() and @needles.is_empty()
+  claim if @replay is some(replay) and not identical(@replay, old @replay) {
+    replay.run.id == id and every scene in replay.scenes { @film.has(scene) }
+  }
 
   let_go_of_everything()
   run = @now.incidents.runs.first_where(run => run.id == id) else return

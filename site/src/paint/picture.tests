@@ -1,6 +1,6 @@
 // These look into every gap in every frame, for anything more than stuffing, shirt and shorts.
 import test_tabs { BrowserTab, TestColor, css, wait }
-import ../helpers { canvas, open_show, point_at, strike }
+import ../helpers { canvas, open_show, point_at, replay_button, strike }
 import ../rules/pattern { Spot, all_spots }
 import ../rules/pose { Pose }
 import ../shape/vector { Vector, heading, xy }
@@ -153,4 +153,33 @@ test "nothing more shows as he's flung about, with every seam ripping, gaping an
   watch.twin.sew(Place.seat.spots(), :elastic)
   watch.strike(Pose {}, 2)
   expect watch.has_seen_into(Place.all)
+}
+
+test "a replay shows each snap as it was, and nothing more than shorts, though he's since been mended" {
+  set_time_limit(3m)
+  var watch = Watch()
+  var moments = List<Show>()
+  pose = Pose { bow: 1.0, squat: 1.0, reach: 1.0 }
+  strike(watch.tab, pose, 4s)
+  watch.twin.hold(pose)
+  for _ in 0..480 {
+    watch.twin.tick()
+    if watch.twin.snap?.run.place == :leg { moments.push(watch.twin) }
+  }
+
+  strike(watch.tab, Pose {}, 2s)
+  watch.tab.click("Mend {watch.twin.man.suit.broken_count()} with elastic")
+  watch.tab.click(replay_button(watch.tab, "Trouser leg"))
+  expect moments.size == 10
+  for moment in moments {
+    watch.tab.click("Next snap")
+    wait(frame)
+    box = watch.tab.bounding_box(canvas)
+    watch.camera = Camera { width: box.width, height: box.height }
+    watch.twin = moment
+    expect watch.tab.count(css(".gauge .broken")) == moment.man.suit.broken_count()
+    for spot in all_spots() { watch.look_across(spot) }
+  }
+
+  expect watch.has_seen_into([:seat, :back])
 }

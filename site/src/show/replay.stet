@@ -24,7 +24,7 @@ pub type Replay {
 // This is none if the film has nothing of the run.
 pub fn Replay.of(film: Film, run: Run) -> Replay? {
   claim if result is some(replay) {
-    every scene in replay.scenes { film.has(scene) }
+    identical(replay.run, run) and every scene in replay.scenes { film.has(scene) }
   }
 
   scenes = film.scenes_of(run)

@@ -251,6 +251,8 @@ fn Show.finish(edit self, act: Act) {
 pub fn Show.figure(self) -> Figure { breathing(@man.pose, @mood, @seconds) }
 
 pub fn Show.scene(self) -> Scene {
+  claim identical(result.suit, @man.suit) and identical(result.pose, @man.pose)
+
   Scene {
     seconds: @seconds,
     suit: @man.suit,
