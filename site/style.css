@@ -124,7 +124,7 @@ hgroup p { font: italic 1rem var(--font-heading) }
 /* A phone on its side has no height to spare, so the controls go beside the stage if both fit. */
 @media (max-height: 32rem) and (min-width: 35rem) {
   html { scroll-padding-top: 0 }
-  html:has(.replay) { scroll-padding-top: 8.5rem }
+  html:has(.replay) { --below-sign: 2.8rem; scroll-padding-top: 8.5rem }
 
   main {
     display: flex;
@@ -141,13 +141,11 @@ hgroup p { font: italic 1rem var(--font-heading) }
   .posing { margin: 0 }
 
   .toasts {
-    --toasts-inset: 4px calc(23rem + 18px) auto auto;
+    --toasts-inset: var(--below-sign, 4px) calc(23rem + 18px) auto auto;
     max-width: calc(100% - 23rem - 30px);
     max-height: calc(100dvh - 2.8rem - 12px) !important;
     overflow-y: auto;
   }
-
-  html:has(.replay) .toasts { --toasts-inset: 2.8rem calc(23rem + 18px) auto auto }
 }
 
 /* Where there's little width, the caption has two lines to itself, and the buttons take two rows. */
