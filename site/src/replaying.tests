@@ -281,3 +281,16 @@ test "an alteration is in the thread that's chosen during the replay, even if it
   expect bars.map(bar => (tab.attribute(bar, "style") else "").contains("#5cc8ff"))
     == [false, false, false, true, false]
 }
+
+test "the keyboard keeps its place when stepping disables the button that it's on" {
+  set_time_limit(2m)
+  tab = after("Hail a cab")
+  tab.press_in("Replay", "enter")
+  tab.press("tab")
+  for _ in 0..7 { tab.press("space") }
+  wait(400ms)
+  expect caption(tab).starts_with("Snap 5 of 5: Waistcoat, button 5, ") and tab.is_visible("Play")
+  tab.press("shift+tab")
+  tab.press("enter")
+  expect caption(tab).starts_with("Snap 4 of 5: Waistcoat, button 1, ")
+}
