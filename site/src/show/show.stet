@@ -112,6 +112,7 @@ pub fn Show.sew(edit self, spots: [Spot], thread: Thread) {
   claim sewn_just_at(old @man.suit, @man.suit, spots, thread)
 
   for done, spot in spots {
+    // Just those so far are sewn, nothing has broken, and the book says no more than it did.
     invariant sewn_just_at(old @man.suit, @man.suit, spots[..done], thread)
     invariant every place: Place {
       @man.suit.seam(place).broken_count() <= (old @man.suit).seam(place).broken_count()
