@@ -3,6 +3,7 @@ import ./cloth
 import ./pattern { Place, Spot, limit_of }
 import ./pose { Pose }
 import ./seam { Fastening }
+import ./sewing { Sewing }
 import ./suit {
   Suit, is_none_past, is_real, nothing_healed, only_the_worst_broke, same_sewing, same_states,
 }
@@ -41,6 +42,7 @@ pub type Gentleman {
 pub fn Gentleman.new() -> Gentleman { Gentleman {} }
 
 pub fn Gentleman.sew(edit self, spot: Spot, thread: Thread) { @suit.sew(spot, thread) }
+pub fn Gentleman.undo(edit self, sewing: Sewing) { @suit.undo(sewing) }
 
 // Moves him one tick toward `aim`, and returns what snapped, if anything did.
 pub fn Gentleman.tick(edit self, aim: Pose) -> Breakage? {

@@ -103,6 +103,13 @@ pub fn Seam.sew(edit self, at: Size, thread: Thread, limit: Size) {
   @fastenings[at] = Fastening { thread, limit }
 }
 
+// Changes what one fastening is made of. It neither mends it nor breaks it.
+pub fn Seam.rethread(edit self, at: Size, thread: Thread, limit: Size) {
+  require at < @fastenings.size
+
+  @fastenings[at] = Fastening { ..@fastenings[at], thread, limit }
+}
+
 // Moves the load at `from` to the nearest fastening that holds on each side. As with the two ends
 // of a plank, the nearer one takes more.
 fn hand_on(edit fastenings: List<Fastening>, from: Size) {

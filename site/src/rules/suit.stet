@@ -2,6 +2,7 @@
 // change one only through the methods here.
 import ./pattern { Place, Spot, all_spots, limit_of }
 import ./seam { Fastening, Seam }
+import ./sewing { Sewing }
 import ./thread { Thread }
 
 pub type Suit { pub readonly seams: List<Seam> }
@@ -22,7 +23,7 @@ pub type Suit { pub readonly seams: List<Seam> }
   claim every method except [sew] { nothing_healed(old self, self) }
 
   // Only the player decides what anything is sewn with, and so what its limit is.
-  claim every method except [sew] { same_sewing(old self, self) }
+  claim every method except [sew, undo] { same_sewing(old self, self) }
 
 // The suit as the tailor delivered it.
 pub fn Suit.new() -> Suit {
@@ -123,6 +124,15 @@ pub fn Suit.sew(edit self, spot: Spot, thread: Thread) {
   }
 
   @seams[Int(spot.place)].sew(spot.at, thread, limit_of(spot, thread))
+}
+
+// Gives back the threads that a sewing replaced. Whatever has broken since stays broken, and
+// whatever it mended goes on holding.
+pub fn Suit.undo(edit self, sewing: Sewing) {
+  for spot in all_spots() {
+    thread = sewing.replaced.get(spot) else continue
+    @seams[Int(spot.place)].rethread(spot.at, thread, limit_of(spot, thread))
+  }
 }
 
 pub spec fn is_real(spot: Spot) -> Bool { spot.at < spot.place.count }

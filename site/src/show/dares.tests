@@ -1,5 +1,6 @@
 import ../rules/pattern { Spot }
 import ../rules/pose { Pose }
+import ../rules/sewing { Sewing }
 import ../rules/thread { Thread }
 import ./routine { Routine }
 
@@ -133,6 +134,34 @@ test "a fifth alteration counts if it's there as the cab begins, and tight is on
   show.perform(:cab)
   show.sew(Place.seat.spots(), :loose)
   expect met_within(edit show, 7.0) == [] and show.incidents.runs.is_empty()
+}
+
+test "a fifth alteration that's undone spoils only a cab that had begun" {
+  is_undone_first = each(true, false)
+  var show = altered_for_a_cab()
+  show.sew(Place.leg.spots(), :elastic)
+  slip = Sewing.between(altered_for_a_cab().man.suit, show.man.suit)
+  if is_undone_first { show.undo(slip) }
+  show.perform(:cab)
+  if not is_undone_first { show.undo(slip) }
+  expect met_within(edit show, 7.0).has(:in_time) == is_undone_first
+  expect show.incidents.runs.is_empty()
+}
+
+test "a fifth alteration that's brought back by undoing spoils a cab" {
+  var show = altered_for_a_cab()
+  show.perform(:cab)
+  show.undo(Sewing { replaced: Map.of_pairs([(Spot { place: :leg, at: 9 }, Thread.elastic)]) })
+  expect met_within(edit show, 7.0) == [] and show.incidents.runs.is_empty()
+}
+
+test "undoing that swaps one of four alterations for another doesn't spoil a cab" {
+  var show = altered_for_a_cab()
+  show.sew(culprits[..1], :tight)
+  show.sew(Place.seat.spots()[..1], :tight)
+  show.perform(:cab)
+  show.undo(Sewing.between(altered_for_a_cab().man.suit, show.man.suit))
+  expect met_within(edit show, 7.0) == [:in_time]
 }
 
 test "whole seams in elastic get him a cab unbroken, but win nothing" {

@@ -2,6 +2,7 @@
 import ../rules/gentleman { Breakage, Gentleman, gives_only_at_the_worst, tick_seconds, wears_on }
 import ../rules/pattern { Place, Spot, all_spots }
 import ../rules/pose { Pose, at_ease }
+import ../rules/sewing { Sewing }
 import ../rules/suit {
   Suit, altered_and_mended, mended_with, nothing_healed, same_sewing, sewn_just_at,
 }
@@ -62,8 +63,10 @@ pub type Show {
   // The sounds that are waiting to be played.
   pub readonly cues: List<Cue> = [],
 }
-  // Only time and the needle touch the man or his suit, and those methods say how.
-  claim every pub method except [tick, sew, mend, alter_and_mend] { identical(@man, old @man) }
+  // Only time, the needle and Undo touch the man or his suit, and those methods say how.
+  claim every pub method except [tick, sew, mend, alter_and_mend, undo] {
+    identical(@man, old @man)
+  }
 
   // A dare is won only by what happens as time passes, and so never by sewing or mending.
   claim every pub method except [tick] {
@@ -148,6 +151,15 @@ pub fn Show.alter_and_mend(edit self, marked: Spot, thread: Thread) {
   for own in Thread.all {
     @sew(all_spots().filter(spot => @man.suit.at(spot).thread == own), own)
   }
+}
+
+// Unlike sewing, this doesn't end a run in the book. It mends nothing, so none can be counted
+// twice.
+pub fn Show.undo(edit self, sewing: Sewing) {
+  @man.undo(sewing)
+  if edit @act is some(act) { act.note_sewing(@man.suit) }
+  for edit button in @lost_buttons { button.thread = @man.suit.at(button.spot).thread }
+  if not @cues.has(:stitch) { @cues.push(:stitch) }
 }
 
 pub fn Show.take_cues(edit self) -> List<Cue> { replace(edit @cues, []) }

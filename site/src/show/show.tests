@@ -108,3 +108,51 @@ test "an alteration rethreads one, broken or not, and mends the rest in their ow
       == (if spot == marked { thread } else { was.at(spot).thread })
   }
 }
+
+// Sews, and returns what that did to the threads.
+fn Show.sewing_of(edit self, spots: [Spot], thread: Thread) -> Sewing {
+  was = copy @man.suit
+  @sew(spots, thread)
+  Sewing.between(was, @man.suit)
+}
+
+test "undoing gives each its own thread and limit back" {
+  var show = Show()
+  show.sew(Place.seat.spots()[4..8], :tight)
+  show.sew(Place.seat.spots()[6..10], :elastic)
+  was = copy show.man.suit
+  show.undo(show.sewing_of(Place.seat.spots() + Place.leg.spots(), :tight))
+  expect show.man.suit == was
+}
+
+test "buttons that popped since a sewing get their thread back, and stay on the floor" {
+  var show = Show()
+  sewing = show.sewing_of(Place.waistcoat.spots(), :loose)
+  show.hold(Pose { bow: -1.0, reach: 1.0 })
+  show.wait(4.0)
+  show.undo(sewing)
+  buttons = show.man.suit.seam(:waistcoat)
+  expect buttons.broken_count() == 5 and buttons.only_thread() == :tight
+  expect show.lost_buttons.map(button => button.thread) == List.filled(5, Thread.tight)
+}
+
+test "undoing a mend doesn't rip it again" {
+  var show = Show()
+  show.hold(Pose { reach: 1.0 })
+  show.wait(2.0)
+  expect show.man.suit.seam(:sleeve).broken_count() == 10
+  show.undo(show.sewing_of(Place.sleeve.spots(), :elastic))
+  sleeve = show.man.suit.seam(:sleeve)
+  expect sleeve.broken_count() == 0 and sleeve.only_thread() == :tight
+}
+
+test "a run that's under way stays one line in the book, though its seam's sewing is undone" {
+  var show = Show()
+  sewing = show.sewing_of(Place.seat.spots()[..1], :elastic)
+  show.hold(Pose { bow: 0.8 })
+  while show.man.suit.broken_count() < 3 { show.tick() }
+  show.undo(sewing)
+  show.wait(4.0)
+  expect show.man.suit.seam(:seat).broken_count() == 7
+  expect show.incidents.runs.filter(run => run.place == :seat).map(run => run.count) == [7]
+}
