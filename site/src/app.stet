@@ -32,6 +32,7 @@ claim never uses Show.sew except [
   performance.alter_and_mend,
 ]
 
+claim never uses Show.undo except [performance.undo]
 claim never uses Show.new except [performance.opening_show, performance.start_over]
 
 // The film gets its scenes only as the real show ticks, and a replay gets them only from the film.
@@ -46,6 +47,7 @@ claim never uses performance.resew except [Workbench]
 claim never uses performance.mend except [Workbench]
 claim never uses performance.alter_and_mend except [replaying.alter_and_mend]
 claim never uses replaying.alter_and_mend except [ReplayControls]
+claim never uses performance.undo except [Workbench]
 claim never uses performance.start_over except [Workbench]
 
 view Page() {

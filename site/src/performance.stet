@@ -2,6 +2,7 @@
 import ./rules/gentleman { tick_seconds }
 import ./rules/pattern { Place }
 import ./rules/pose { Pose, at_ease }
+import ./rules/sewing { Sewing }
 import ./rules/suit {
   Suit, altered_and_mended, mended_with, nothing_healed, same_sewing, sewn_just_at,
 }
@@ -10,6 +11,7 @@ import ./shape/vector { Vector }
 import ./show/cue { Cue }
 import ./show/film { Film }
 import ./show/grip { Grip, Handle, handle_at }
+import ./show/history { History }
 import ./show/needle { spots_along }
 import ./show/replay { Direction, Replay }
 import ./show/routine { Routine }
@@ -23,6 +25,11 @@ fn opening_show() -> Show { Show() }
 
 // What has happened in this suit, for replays.
 var film = Film()
+
+// What has been sewn in this suit, for Undo.
+var history = History()
+
+pub live can_undo = not @history.sewings.is_empty()
 
 // While there's a replay, it's what the stage and the gauges show, and the real show stands still.
 pub var replay: Replay? = none
@@ -162,14 +169,18 @@ pub fn resew(place: Place) {
   claim sewn_just_at(old @now.man.suit, @now.man.suit, place.spots(), @thread) and @replay is none
 
   close_replay()
+  was = copy @now.man.suit
   @now.sew(place.spots(), @thread)
+  @history.add(Sewing.between(was, @now.man.suit))
 }
 
 pub fn mend() {
   claim mended_with(old @now.man.suit, @now.man.suit, @thread) and @replay is none
 
   close_replay()
+  was = copy @now.man.suit
   @now.mend(@thread)
+  @history.add(Sewing.between(was, @now.man.suit))
 }
 
 pub fn alter_and_mend() {
@@ -181,7 +192,14 @@ pub fn alter_and_mend() {
 
   spot = copy @marked else return
   close_replay()
+  was = copy @now.man.suit
   @now.alter_and_mend(spot, @thread)
+  @history.add(Sewing.between(was, @now.man.suit))
+}
+
+pub fn undo() {
+  close_replay()
+  if @history.take_latest() is some(sewing) { @now.undo(sewing) }
 }
 
 pub fn start_over() {
@@ -192,6 +210,7 @@ pub fn start_over() {
   let_go_of_everything()
   @now = Show()
   @film = Film()
+  @history = History()
 }
 
 // Replays the run in the book that has this id.

@@ -18,6 +18,9 @@ pub view Workbench() {
     <button type="button" class="primary" disabled={@broken == 0} on.click={performance.mend()}>
       if @broken == 0 { "Nothing to mend" } else { "Mend {@broken} with {performance.thread.name}" }
     </button>
+    <button type="button" disabled={not performance.can_undo} on.click={performance.undo()}>
+      "Undo"
+    </button>
     <button type="button" on.click={performance.start_over()}>"New suit"</button>
   </div>
 }
