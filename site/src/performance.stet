@@ -26,10 +26,8 @@ fn opening_show() -> Show { Show() }
 // What has happened in this suit, for replays.
 var film = Film()
 
-// What has been sewn in this suit, for Undo.
+// What has been sewn in this suit, for Undo. A stroke of the needle joins it when it ends.
 var history = History()
-
-pub live can_undo = not @history.sewings.is_empty()
 
 // While there's a replay, it's what the stage and the gauges show, and the real show stands still.
 pub var replay: Replay? = none
@@ -50,8 +48,13 @@ pub var thread = Thread.elastic
 // The pointers that have hold of him, by their ids.
 pub var grips = Map<Int, Grip>()
 
-// Where each pointer that's sewing last was, by its id.
-var needles = Map<Int, Vector>()
+// A stroke of the needle that's under way: where it has got to, and what it has sewn so far.
+data Stroke { end: Vector, sewing: Sewing = Sewing {} }
+
+// The pointers that are sewing, by their ids, in the order that they were pressed.
+var needles = Map<Int, Stroke>()
+
+pub live can_undo = not @history.sewings.is_empty() or @needles.any((_, it) => it.sewing.counts())
 
 // The handles that the player hasn't found yet.
 pub var untried: List<Handle> = Handle.all
@@ -86,7 +89,7 @@ pub fn pick_up(chosen: Tool) {
 }
 
 pub fn press(pointer: Int, point: Vector) {
-  spec passed = spots_along(old @now.figure(), old @needles.get(pointer) else point, point)
+  spec passed = spots_along(old @now.figure(), old @needles.get(pointer)?.end else point, point)
   claim if old @tool == :hand {
     @now.man.suit == old @now.man.suit and identical(@needles, old @needles)
   }
@@ -111,7 +114,7 @@ pub fn press(pointer: Int, point: Vector) {
 }
 
 pub fn drag(pointer: Int, point: Vector) {
-  spec passed = spots_along(old @now.figure(), old @needles.get(pointer) else point, point)
+  spec passed = spots_along(old @now.figure(), old @needles.get(pointer)?.end else point, point)
   claim if old @needles.has(pointer) {
     sewn_just_at(old @now.man.suit, @now.man.suit, passed, old @thread)
   } else {
@@ -130,7 +133,8 @@ pub fn let_go(pointer: Int) {
   claim not @grips.has(pointer) and not @needles.has(pointer)
 
   @grips.swap_remove(pointer)
-  @needles.swap_remove(pointer)
+  if @needles.get(pointer) is some(stroke) { @history.add(stroke.sewing) }
+  @needles.retain((id, _) => id != pointer)
 }
 
 pub fn let_go_of_everything() {
@@ -138,6 +142,11 @@ pub fn let_go_of_everything() {
   claim @grips.is_empty() and @needles.is_empty()
 
   @grips = Map()
+  end_strokes()
+}
+
+fn end_strokes() {
+  for stroke in @needles.values() { @history.add(stroke.sewing) }
   @needles = Map()
 }
 
@@ -151,12 +160,15 @@ fn grab(pointer: Int, point: Vector) {
 }
 
 fn sew_to(pointer: Int, point: Vector) {
-  spec passed = spots_along(old @now.figure(), old @needles.get(pointer) else point, point)
+  spec passed = spots_along(old @now.figure(), old @needles.get(pointer)?.end else point, point)
   claim sewn_just_at(old @now.man.suit, @now.man.suit, passed, old @thread)
 
-  from = @needles.get(pointer) else point
-  @needles[pointer] = point
-  @now.sew(spots_along(@now.figure(), from, point), @thread)
+  var stroke = @needles.get(pointer) else Stroke { end: point }
+  was = copy @now.man.suit
+  @now.sew(spots_along(@now.figure(), stroke.end, point), @thread)
+  stroke.end = point
+  stroke.sewing.extend(was, @now.man.suit)
+  @needles[pointer] = stroke
 }
 
 pub fn choose(chosen: Thread) {
@@ -199,6 +211,7 @@ pub fn alter_and_mend() {
 
 pub fn undo() {
   close_replay()
+  end_strokes()
   if @history.take_latest() is some(sewing) { @now.undo(sewing) }
 }
 

@@ -1,5 +1,11 @@
 import test_tabs { BrowserTab, css, wait }
-import ./helpers { as_delivered, book, open_show, replay_button, seam_reports, strike }
+import ./helpers {
+  as_delivered, book, canvas, open_show, pixel_of, point_at, replay_button, seam_reports, sliders,
+  strike,
+}
+import ./rules/pattern { Spot }
+import ./shape/figure { Figure }
+import ./shape/vector { xy }
 
 with test_tabs
 
@@ -106,4 +112,123 @@ test "Undo works from the keyboard, which goes on to New suit once it's disabled
   expect seam_reports(tab) == as_delivered and tab.is_disabled("Undo")
   tab.press("tab")
   expect tab.is_focused("New suit")
+}
+
+// Where a stitch or button is while he's at ease. The top one is number 1.
+fn stitch(place: Place, number: Int) -> Vector {
+  Figure(at_ease).position_of(Spot { place, at: number - 1 })
+}
+
+// Presses the needle at the top of a seam, draws it down over so many stitches, and keeps it there.
+fn begin_stroke(tab: BrowserTab, place: Place, count: Int) {
+  point_at(tab, stitch(place, 1))
+  tab.pointer_down()
+  for number in 2..=count { point_at(tab, stitch(place, number)) }
+}
+
+test "a stroke of the needle is one sewing, from press to lift" {
+  tab = open_show()
+  tab.click("Sew")
+  for (place, count) in [(Place.leg, 10), (Place.back, 6)] {
+    begin_stroke(tab, place, count)
+    tab.pointer_up()
+  }
+
+  expect seam_reports(tab)[0] == "12 of 12 holding, mixed"
+  tab.click("Undo")
+  expect seam_reports(tab) == as_delivered[..4] + ["10 of 10 holding, elastic"]
+  tab.click("Undo")
+  expect seam_reports(tab) == as_delivered and tab.is_disabled("Undo")
+}
+
+test "undoing a resewn sleeve keeps the four alterations that win A Stitch in Time" {
+  set_time_limit(2m)
+  tab = open_show()
+  tab.click("Sew")
+  for point in [
+    stitch(:sleeve, 2), stitch(:sleeve, 4), stitch(:waistcoat, 3), stitch(:waistcoat, 4),
+  ] {
+    point_at(tab, point)
+    tab.pointer_down()
+    tab.pointer_up()
+  }
+
+  tab.click("Resew sleeve")
+  expect seam_reports(tab)[1] == "10 of 10 holding, elastic"
+  tab.click("Undo")
+  expect seam_reports(tab)[1] == "10 of 10 holding, mixed"
+  tab.click("Hail a cab")
+  wait(7s)
+  expect tab.texts(css(".won strong")) == ["A Stitch in Time"] and book(tab) == []
+}
+
+test "Undo ends a stroke that's under way, and takes it back before a Resew in the middle of it" {
+  tab = open_show()
+  tab.click("Sew")
+  begin_stroke(tab, :leg, 4)
+  expect tab.is_enabled("Undo")
+  tab.press_in("Resew back", "enter")
+  tab.press_in("Undo", "enter")
+  point_at(tab, stitch(:leg, 8))
+  tab.pointer_up()
+  expect seam_reports(tab) == ["12 of 12 holding, elastic"] + as_delivered[1..]
+  tab.click("Undo")
+  expect seam_reports(tab) == as_delivered and tab.is_disabled("Undo")
+}
+
+test "a stroke that has changed no thread doesn't count, though Undo ends it" {
+  tab = open_show()
+  click_all(tab, ["Sew", "Tight"])
+  begin_stroke(tab, :leg, 4)
+  expect tab.is_disabled("Undo")
+  for control in ["Elastic", "Resew back", "Undo"] { tab.press_in(control, "space") }
+  point_at(tab, stitch(:leg, 8))
+  tab.pointer_up()
+  expect seam_reports(tab) == as_delivered and tab.is_disabled("Undo")
+}
+
+test "a stroke that's cut short can be undone, unless it was by New suit" {
+  set_time_limit(2m)
+  tab = open_show()
+  for control in ["Pull", "Hail a cab", "New suit"] {
+    click_all(tab, ["New suit", "Sew"])
+    begin_stroke(tab, :leg, 4)
+    tab.press_in(control, "enter")
+    tab.pointer_up()
+    if control != "New suit" { tab.click("Undo") }
+    expect seam_reports(tab) == as_delivered and tab.is_disabled("Undo")
+  }
+}
+
+test "fingers that sew at once make a stroke each, and the last one pressed is undone first" {
+  tab = open_show()
+  tab.click("Sew")
+  for number in [1, 2] {
+    for i, place in [Place.back, :waistcoat, :leg] {
+      pixel = pixel_of(tab, stitch(place, number + 2))
+      if number == 1 {
+        tab.finger_down(canvas, pixel.x, pixel.y, finger: i + 1)
+      } else {
+        tab.finger_move(canvas, pixel.x, pixel.y, finger: i + 1)
+      }
+    }
+  }
+
+  tab.finger_up(finger: 1)
+  for mixed_rows in [[0, 2, 4][..], [0, 2][..], [0][..]] {
+    for row, report in seam_reports(tab) { expect report.ends_with("mixed") == mixed_rows.has(row) }
+    tab.press_in("Undo", "enter")
+  }
+
+  expect seam_reports(tab) == as_delivered and tab.is_disabled("Undo")
+}
+
+test "a pull goes on through Undo" {
+  tab = open_show()
+  tab.click("Resew back")
+  point_at(tab, xy(10.0, -520.0))
+  tab.pointer_down()
+  tab.press_in("Undo", "enter")
+  point_at(tab, xy(330.0, -100.0))
+  expect sliders(tab) == ["100", "0", "0"] and seam_reports(tab)[0] == as_delivered[0]
 }

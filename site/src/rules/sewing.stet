@@ -8,9 +8,18 @@ pub data Sewing { replaced: Map<Spot, Thread> = Map() }
 
 pub fn Sewing.between(was: Suit, now: Suit) -> Sewing {
   var sewing = Sewing {}
-  for spot in all_spots() {
-    if was.at(spot).thread != now.at(spot).thread { sewing.replaced[spot] = was.at(spot).thread }
-  }
-
+  sewing.extend(was, now)
   sewing
 }
+
+// Adds the next part of a stroke. One that the stroke has put back as it found it is left out.
+pub fn Sewing.extend(edit self, was: Suit, now: Suit) {
+  for spot in all_spots() {
+    if was.at(spot).thread == now.at(spot).thread { continue }
+    first = @replaced.get(spot) else was.at(spot).thread
+    if first == now.at(spot).thread { @replaced.swap_remove(spot) } else { @replaced[spot] = first }
+  }
+}
+
+// A sewing that changed no thread doesn't count.
+pub fn Sewing.counts(self) -> Bool { not @replaced.is_empty() }

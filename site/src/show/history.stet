@@ -8,9 +8,8 @@ pub type History { pub readonly sewings: List<Sewing> }
 
 pub fn History.new() -> History { History { sewings: [] } }
 
-// A sewing that changed no thread doesn't count.
 pub fn History.add(edit self, sewing: Sewing) {
-  if sewing.replaced.is_empty() { return }
+  if not sewing.counts() { return }
   if @sewings.size == sewings_kept { @sewings.remove(0) }
   @sewings.push(sewing)
 }
