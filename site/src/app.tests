@@ -52,6 +52,24 @@ fn is_within(box: BoundingBox, width: Int, height: Int) -> Bool {
   0.0 <= box.x <= F64(width) - box.width and 0.0 <= box.y <= F64(height) - box.height
 }
 
+test "Undo fits beside New suit on a phone, even when Mend's label is at its longest" {
+  set_time_limit(2m)
+  tab = open_show()
+  tab.click("Resew trouser leg")
+  strike(tab, Pose { reach: 1.0 }, 2s)
+  expect tab.is_visible("Mend 10 with elastic")
+  for (width, height) in [(320, 480), (360, 700), (385, 800), (844, 390), (560, 256), (833, 560)] {
+    tab.resize(width, height)
+    tab.focus("Undo")
+    wait(200ms)
+    (undo, new_suit) = (tab.bounding_box("Undo"), tab.bounding_box("New suit"))
+    expect is_within(undo, width, height) and is_within(new_suit, width, height)
+    expect undo.y == new_suit.y and not undo.overlaps(tab.bounding_box(canvas))
+    expect not tab.overflows_horizontally(css("html"))
+    tab.focus("Mute")
+  }
+}
+
 test "a replay that's opened from the book has its stage, caption and controls in view together" {
   set_time_limit(3m)
   tab = open_show()

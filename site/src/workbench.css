@@ -46,5 +46,11 @@ header small { color: var(--muted-foreground) }
 .gauge > .broken::after { content: "×"; color: #ff8a75; font-size: 1.1rem }
 .gauge > .marked { border-radius: 3px; outline: 3px solid var(--mark) }
 
-.repairs { display: flex; gap: 8px }
+.repairs { display: flex; flex-wrap: wrap; gap: 8px }
 .repairs .primary { flex: 1 }
+
+/* On a narrow phone Mend has a row to itself, so that Undo doesn't move as Mend's label changes. */
+@media (max-width: 24rem) {
+  .repairs button { flex: 1 }
+  .repairs .primary { flex-basis: 100% }
+}
