@@ -5,6 +5,7 @@ import ./performance
 import ./posing { Posing }
 import ./replaying { ReplayControls }
 import ./show/film { Film }
+import ./show/history { History }
 import ./show/replay { Replay }
 import ./show/show { Show }
 import ./sound
@@ -34,6 +35,9 @@ claim never uses Show.sew except [
 
 claim never uses Show.undo except [performance.undo]
 claim never uses Show.new except [performance.opening_show, performance.start_over]
+
+// No sewing is taken from the history without being undone.
+claim never uses History.take_latest except [performance.undo]
 
 // The film gets its scenes only as the real show ticks, and a replay gets them only from the film.
 claim never uses Film.shoot except [performance.catch_up]

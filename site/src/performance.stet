@@ -54,7 +54,7 @@ data Stroke { end: Vector, sewing: Sewing = Sewing {} }
 // The pointers that are sewing, by their ids, in the order that they were pressed.
 var needles = Map<Int, Stroke>()
 
-pub live can_undo = not @history.sewings.is_empty() or @needles.any((_, it) => it.sewing.counts())
+pub live can_undo = has_a_sewing(@history, @needles)
 
 // The handles that the player hasn't found yet.
 pub var untried: List<Handle> = Handle.all
@@ -78,6 +78,7 @@ pub fn toggle_routine(chosen: Routine) {
 
   close_replay()
   let_go_of_everything()
+  prove identical(@now, old @now) and @replay is none
   if @routine == chosen { @now.hold(at_ease) } else { @now.perform(chosen) }
 }
 
@@ -131,22 +132,30 @@ pub fn drag(pointer: Int, point: Vector) {
 pub fn let_go(pointer: Int) {
   claim identical(@now, old @now)
   claim not @grips.has(pointer) and not @needles.has(pointer)
+  claim if old @needles.get(pointer) is some(stroke) {
+    identical(@history.sewings, (old @history).followed_by([stroke.sewing]))
+  } else {
+    identical(@history, old @history)
+  }
 
   @grips.swap_remove(pointer)
-  if @needles.get(pointer) is some(stroke) { @history.add(stroke.sewing) }
+  if @needles.get(pointer) is some(stroke) { @history.add([stroke.sewing]) }
   @needles.retain((id, _) => id != pointer)
 }
 
 pub fn let_go_of_everything() {
   claim identical(@now, old @now)
   claim @grips.is_empty() and @needles.is_empty()
+  claim identical(@history.sewings, all_sewings(old @history, old @needles))
 
   @grips = Map()
   end_strokes()
 }
 
 fn end_strokes() {
-  for stroke in @needles.values() { @history.add(stroke.sewing) }
+  claim identical(@history.sewings, all_sewings(old @history, old @needles)) and @needles.is_empty()
+
+  @history.add(@needles.values().map(stroke => stroke.sewing))
   @needles = Map()
 }
 
@@ -162,6 +171,16 @@ fn grab(pointer: Int, point: Vector) {
 fn sew_to(pointer: Int, point: Vector) {
   spec passed = spots_along(old @now.figure(), old @needles.get(pointer)?.end else point, point)
   claim sewn_just_at(old @now.man.suit, @now.man.suit, passed, old @thread)
+
+  // The stroke goes on holding the threads that it has replaced since it was pressed.
+  spec so_far = old @needles.get(pointer)?.sewing else Sewing {}
+  claim @needles.has(pointer) and every start: Suit {
+    if so_far.is_between(start, old @now.man.suit) {
+      @needles[pointer].sewing.is_between(start, @now.man.suit)
+    }
+  }
+
+  claim identical(@history, old @history)
 
   var stroke = @needles.get(pointer) else Stroke { end: point }
   was = copy @now.man.suit
@@ -179,44 +198,69 @@ pub fn choose(chosen: Thread) {
 
 pub fn resew(place: Place) {
   claim sewn_just_at(old @now.man.suit, @now.man.suit, place.spots(), @thread) and @replay is none
+  claim is_recorded(old @history, @history, old @now.man.suit, @now.man.suit)
 
   close_replay()
   was = copy @now.man.suit
   @now.sew(place.spots(), @thread)
-  @history.add(Sewing.between(was, @now.man.suit))
+  @history.add([Sewing.between(was, @now.man.suit)])
 }
 
 pub fn mend() {
   claim mended_with(old @now.man.suit, @now.man.suit, @thread) and @replay is none
+  claim is_recorded(old @history, @history, old @now.man.suit, @now.man.suit)
 
   close_replay()
   was = copy @now.man.suit
   @now.mend(@thread)
-  @history.add(Sewing.between(was, @now.man.suit))
+  @history.add([Sewing.between(was, @now.man.suit)])
 }
 
 pub fn alter_and_mend() {
   claim if old @marked is some(spot) {
-    altered_and_mended(old @now.man.suit, @now.man.suit, spot, @thread) and @replay is none
+    altered_and_mended(old @now.man.suit, @now.man.suit, spot, @thread)
+      and is_recorded(old @history, @history, old @now.man.suit, @now.man.suit)
+      and @replay is none
   } else {
-    identical(@now, old @now)
+    identical(@now, old @now) and identical(@history, old @history)
   }
 
   spot = copy @marked else return
   close_replay()
   was = copy @now.man.suit
+  prove identical(was, old @now.man.suit) and identical(@history, old @history)
   @now.alter_and_mend(spot, @thread)
-  @history.add(Sewing.between(was, @now.man.suit))
+  @history.add([Sewing.between(was, @now.man.suit)])
 }
 
 pub fn undo() {
+  spec sewings = all_sewings(old @history, old @needles)
+  claim if sewings.last() is some(latest) {
+    latest.is_taken_back(old @now.man.suit, @now.man.suit)
+      and identical(@history.sewings, sewings[..sewings.size - 1])
+  } else {
+    identical(@now, old @now)
+  }
+
+  claim identical(@now.incidents, old @now.incidents) and identical(@film, old @film)
+  claim @replay is none and @needles.is_empty() and identical(@grips, old @grips)
+  claim @thread == old @thread and @tool == old @tool
+  claim @now.act?.routine == (old @now).act?.routine
+
   close_replay()
   end_strokes()
   if @history.take_latest() is some(sewing) { @now.undo(sewing) }
 }
 
+fn has_a_sewing(earlier: History, strokes: Map<Int, Stroke>) -> Bool {
+  claim result == not all_sewings(earlier, strokes).is_empty()
+
+  not earlier.sewings.is_empty() or strokes.values().any(stroke => stroke.sewing.counts())
+}
+
 pub fn start_over() {
   claim @now.man.suit == Suit() and @replay is none
+  claim @history.sewings.is_empty() and @needles.is_empty()
   claim every scene: Scene { not @film.has(scene) }
 
   close_replay()
@@ -234,6 +278,7 @@ pub fn open_replay(id: Int) {
   }
 
   let_go_of_everything()
+  prove identical(@replay, old @replay)
   run = @now.incidents.runs.first_where(run => run.id == id) else return
   @replay = Replay.of(@film, run)
 }
@@ -291,4 +336,14 @@ fn catch_up(edit show: Show, edit film: Film, edit seconds: F64, pulled: Pose?) 
     show.tick(pulled: pulled)
     film.shoot(show)
   }
+}
+
+// Whether whatever changed the suit's threads has joined the history, as one sewing.
+spec fn is_recorded(earlier: History, later: History, was: Suit, now: Suit) -> Bool {
+  identical(later.sewings, earlier.followed_by([Sewing.between(was, now)]))
+}
+
+// All that can be taken back, with any strokes that are under way as the latest.
+spec fn all_sewings(earlier: History, strokes: Map<Int, Stroke>) -> [Sewing] {
+  earlier.followed_by(strokes.values().map(stroke => stroke.sewing))
 }

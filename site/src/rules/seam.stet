@@ -106,6 +106,9 @@ pub fn Seam.sew(edit self, at: Size, thread: Thread, limit: Size) {
 // Changes what one fastening is made of. It neither mends it nor breaks it.
 pub fn Seam.rethread(edit self, at: Size, thread: Thread, limit: Size) {
   require at < @fastenings.size
+  claim @fastenings.size == old @fastenings.size and @broken_count() == old @broken_count()
+  claim @fastenings[at] == Fastening { ..old @fastenings[at], thread, limit }
+  claim every i, was in old @fastenings { i == at or @fastenings[i] == was }
 
   @fastenings[at] = Fastening { ..@fastenings[at], thread, limit }
 }

@@ -129,7 +129,21 @@ pub fn Suit.sew(edit self, spot: Spot, thread: Thread) {
 // Gives back the threads that a sewing replaced. Whatever has broken since stays broken, and
 // whatever it mended goes on holding.
 pub fn Suit.undo(edit self, sewing: Sewing) {
-  for spot in all_spots() {
+  claim sewing.is_taken_back(old self, self)
+  claim every place: Place {
+    @seam(place).broken_count() == (old self).seam(place).broken_count()
+  }
+
+  spots = all_spots()
+  for done, spot in spots {
+    // Those so far have their threads back, and the rest are as they were.
+    invariant every it: Spot {
+      if is_real(it) {
+        restored = if spots[..done].has(it) { sewing.replaced.get(it) } else { none }
+        @at(it).thread == (restored else (old self).at(it).thread)
+      }
+    }
+
     thread = sewing.replaced.get(spot) else continue
     @seams[Int(spot.place)].rethread(spot.at, thread, limit_of(spot, thread))
   }

@@ -55,7 +55,7 @@ test "in any play, undoing goes back through the threads of the latest twenty se
       expect threads_of(show) == (model.pop() else threads_of(was))
       expect holding_in(show) == holding_in(was) and show.incidents == was.incidents
     } else {
-      history.add(move.make(edit show))
+      history.add([move.make(edit show)])
       if threads_of(show) != threads_of(was) { model.push(threads_of(was)) }
       if model.size > 20 { model.remove(0) }
     }
@@ -65,6 +65,6 @@ test "in any play, undoing goes back through the threads of the latest twenty se
 test "a stroke that puts its own stitches back as they were doesn't count" {
   var show = Show(), history = History()
   there = Pass { place: :leg, last: 5, thread: :elastic }
-  history.add(Move.stroke(there, Pass { ..there, thread: :tight }).make(edit show))
+  history.add([Move.stroke(there, Pass { ..there, thread: :tight }).make(edit show)])
   expect history.take_latest() is none
 }

@@ -156,6 +156,18 @@ pub fn Show.alter_and_mend(edit self, marked: Spot, thread: Thread) {
 // Unlike sewing, this doesn't end a run in the book. It mends nothing, so none can be counted
 // twice.
 pub fn Show.undo(edit self, sewing: Sewing) {
+  claim sewing.is_taken_back(old @man.suit, @man.suit)
+  claim identical(@incidents, old @incidents)
+
+  // A routine carries on from where it was, and only a fifth alteration counts against it.
+  claim identical(@seconds, old @seconds) and identical(@held, old @held)
+  claim if old @act is some(act) {
+    identical(@act, some(Act {
+      ..act,
+      is_thrifty: act.is_thrifty and @man.suit.altered_count() <= 4,
+    }))
+  }
+
   @man.undo(sewing)
   if edit @act is some(act) { act.note_sewing(@man.suit) }
   for edit button in @lost_buttons { button.thread = @man.suit.at(button.spot).thread }
