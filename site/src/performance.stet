@@ -246,6 +246,8 @@ pub fn undo() {
   claim @replay is none and @needles.is_empty() and identical(@grips, old @grips)
   claim @thread == old @thread and @tool == old @tool
   claim @now.act?.routine == (old @now).act?.routine
+  claim identical(@now.act?.began, (old @now).act?.began)
+  claim identical(@now.seconds, old @now.seconds)
 
   close_replay()
   end_strokes()
