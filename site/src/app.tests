@@ -1,5 +1,8 @@
 import test_tabs { BoundingBox, becomes_true, css, wait }
-import ./helpers { canvas, color_at, open_show, point_at, replay_button, sliders, strike }
+import ./helpers {
+  book, cab_book, canvas, color_at, open_on_touch_screen, open_show, point_at, replay_button,
+  seam_reports, sliders, strike,
+}
 import ./rules/pose { Pose }
 import ./shape/vector { xy }
 
@@ -68,6 +71,26 @@ test "Undo fits beside New suit on a phone, even when Mend's label is at its lon
     expect not tab.overflows_horizontally(css("html"))
     tab.focus("Mute")
   }
+}
+
+const repairs = css(".repairs button")
+
+test "on a phone, Undo is still where it was after a tap on Mend" {
+  set_time_limit(2m)
+  (width, height) = each((390, 844), (844, 390), (667, 375))
+  tab = open_on_touch_screen(width, height)
+  tab.tap("Resew back")
+  tab.tap("Hail a cab")
+  wait(7s)
+  tab.focus("New suit")
+  before = tab.bounding_boxes(repairs)
+  tab.tap("Mend 15 with elastic")
+  wait(1s)
+  expect tab.bounding_boxes(repairs) == before
+
+  tab.tap("Undo")
+  expect seam_reports(tab)[..2] == ["12 of 12 holding, elastic", "10 of 10 holding, tight"]
+  expect book(tab) == cab_book
 }
 
 test "a replay that's opened from the book has its stage, caption and controls in view together" {

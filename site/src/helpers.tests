@@ -1,5 +1,5 @@
 // What the page tests share.
-import test_tabs { BrowserTab, css, open_tab, wait }
+import test_tabs { BrowserTab, css, open_blank_tab, open_tab, wait }
 import ./rules/pose { Pose }
 import ./shape/camera { Camera }
 import ./shape/vector { Vector }
@@ -9,6 +9,16 @@ pub const canvas = css("#gentleman")
 // The show runs the same at any frame rate, and a low one keeps the tests quick.
 pub fn open_show() -> BrowserTab {
   tab = open_tab("/")
+  tab.set_frame_rate(5)
+  wait(500ms)
+  tab
+}
+
+pub fn open_on_touch_screen(width: Int, height: Int) -> BrowserTab {
+  tab = open_blank_tab()
+  tab.add_touch_screen()
+  tab.resize(width, height)
+  tab.visit("/")
   tab.set_frame_rate(5)
   wait(500ms)
   tab
@@ -53,6 +63,12 @@ pub fn book(tab: BrowserTab) -> List<Text> {
   tab.click("Incident book")
   tab.texts(css(".incidents p"))
 }
+
+// The book after Hail a cab, with the sleeve and the waistcoat as they were delivered.
+pub const cab_book: List<Text> = [
+  "Waistcoat 5 buttons popped in 1.0 s",
+  "Sleeve 10 stitches raced in 0.3 s",
+]
 
 // The button of the book's newest run in a seam, such as "Seat".
 pub fn replay_button(tab: BrowserTab, seam: Str) -> Text {
