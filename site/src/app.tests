@@ -1,9 +1,10 @@
-import test_tabs { BoundingBox, becomes_true, css, wait }
+import test_tabs { BoundingBox, BrowserTab, becomes_true, css, wait }
 import ./helpers {
   book, cab_book, canvas, color_at, open_on_touch_screen, open_show, point_at, replay_button,
   seam_reports, sliders, strike,
 }
 import ./rules/pose { Pose }
+import ./rules/thread { Thread }
 import ./shape/vector { xy }
 
 with test_tabs
@@ -91,6 +92,69 @@ test "on a phone, Undo is still where it was after a tap on Mend" {
   tab.tap("Undo")
   expect seam_reports(tab)[..2] == ["12 of 12 holding, elastic", "10 of 10 holding, tight"]
   expect book(tab) == cab_book
+}
+
+// The widths are close together where the workbench is narrow, since a few pixels decide what
+// wraps.
+const windows = [320, 335, 350, 365, 380, 385, 390, 400, 415, 559, 832].map(width => (width, 700))
+  + [(320, 256), (560, 256), (667, 375), (844, 390), (833, 560), (1280, 800)]
+
+// Where the workbench's buttons are on the page in each window, however far it has been scrolled.
+fn workbench_layouts(tab: BrowserTab) -> List<List<BoundingBox>> {
+  windows.map(((width, height)) => {
+    tab.resize(width, height)
+    top = tab.bounding_box(css("hgroup")).y
+    expect not tab.overflows_horizontally(css("html, .repairs button, .seams li"))
+    tab.bounding_boxes(css(".seams button, .repairs button"))
+      .map(box => BoundingBox { ..box, y: box.y - top })
+  })
+}
+
+test "in every window, the workbench's buttons keep their place and size, whatever it says" {
+  set_time_limit(3m)
+  tab = if each(true, false) { open_on_touch_screen(390, 844) } else { open_show() }
+  at_first = workbench_layouts(tab)
+
+  for broken in [5, 49, 0] {
+    match broken {
+      5 => strike(tab, Pose { bow: 0.65 }, 4s)
+      49 => {
+        strike(tab, Pose { bow: 1.0, squat: 1.0, reach: 1.0 }, 4s)
+        strike(tab, Pose { bow: -1.0, reach: 1.0 }, 3s)
+      }
+      else => tab.click("Mend 49 with elastic")
+    }
+
+    strike(tab, Pose {}, 2s)
+    for thread in Thread.all {
+      tab.click(thread.label)
+      expect tab.is_visible(
+        if broken == 0 { "Nothing to mend" } else { "Mend {broken} with {thread.name}" }
+      )
+      for i, layout in workbench_layouts(tab) {
+        expect (windows[i], layout) == (windows[i], at_first[i])
+      }
+    }
+  }
+}
+
+test "in every window, Mend, Undo and New suit stay put as one of them closes a replay" {
+  set_time_limit(3m)
+  tab = if each(true, false) { open_on_touch_screen(390, 844) } else { open_show() }
+  strike(tab, Pose { reach: 1.0 }, 2s)
+  strike(tab, Pose {}, 2s)
+  for (width, height) in windows {
+    tab.resize(width, height)
+    tab.click("Resew back")
+    tab.click("Replay")
+    tab.focus("Undo")
+    wait(200ms)
+    before = tab.bounding_boxes(repairs)
+    tab.press("enter")
+    wait(200ms)
+    expect tab.count(css(".replay")) == 0
+    expect (width, height, tab.bounding_boxes(repairs)) == (width, height, before)
+  }
 }
 
 test "a replay that's opened from the book has its stage, caption and controls in view together" {
