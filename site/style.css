@@ -83,7 +83,7 @@ main button[type][aria-pressed=true] { background: var(--primary); color: var(--
   .sliders input { flex: none; width: 100% }
 }
 
-aside { grid-area: side; display: flex; flex-direction: column; gap: 12px; padding: 16px; overflow-y: auto }
+aside { grid-area: side; display: flex; flex-direction: column; gap: 12px; padding: 16px; overflow-y: auto; container-type: inline-size }
 hgroup { text-align: center }
 hgroup h1 { font-size: 2.1rem; line-height: 1.1; color: var(--primary-text) }
 hgroup p { font: italic 1rem var(--font-heading) }

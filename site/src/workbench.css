@@ -1,6 +1,9 @@
 .spools { display: grid; grid-template-columns: repeat(3, 1fr); gap: 6px; padding: 0; border: 0 }
 .spools legend { margin-bottom: 0; font: 600 1.1rem var(--font-heading) }
-.spools p { grid-column: 1 / -1; font-size: 0.9rem; line-height: 1.35; color: var(--muted-foreground) }
+
+/* The descriptions lie on top of each other, so the longest sets the height whichever one shows. */
+.spools p { grid-area: 2 / 1 / auto / -1; font-size: 0.9rem; line-height: 1.35; color: var(--muted-foreground) }
+.spools p:not(.chosen) { visibility: hidden }
 
 .spools label {
   position: relative;
@@ -33,9 +36,12 @@ header small { color: var(--muted-foreground) }
 
 .seams { display: grid; gap: 7px; margin: 0; padding: 0; list-style: none }
 .seams li { display: grid; grid-template-columns: minmax(0, 1fr) auto; gap: 1px 10px; align-items: end; margin: 0 }
-.seams li > div:first-child { display: flex; align-items: baseline; justify-content: space-between; line-height: 1.3 }
+.seams li > div:first-child { display: flex; gap: 6px; align-items: baseline; justify-content: space-between; line-height: 1.3 }
 .seams small { color: var(--muted-foreground); font-variant-numeric: tabular-nums }
 .seams .torn small { color: #b3261e; font-weight: 600 }
+
+/* A long count runs on above Resew, since a second line would move all the buttons below it. */
+.seams strong, .seams small { white-space: nowrap }
 
 .gauge { grid-column: 1; display: flex; gap: 3px; height: 28px; padding: 3px; border-radius: 5px; background: #2b2230 }
 .gauge > span { flex: 1; display: flex; align-items: end; border-bottom: 2px solid var(--thread); background: #ffffff1a }
@@ -46,11 +52,16 @@ header small { color: var(--muted-foreground) }
 .gauge > .broken::after { content: "×"; color: #ff8a75; font-size: 1.1rem }
 .gauge > .marked { border-radius: 3px; outline: 3px solid var(--mark) }
 
-.repairs { display: flex; flex-wrap: wrap; gap: 8px }
-.repairs .primary { flex: 1 }
+/* As a replay's controls come and go above it, the browser holds the workbench still by whatever is
+   at the top of the window. A bar won't do for that, since it changes height at the same moment. */
+.gauge { overflow-anchor: none }
 
-/* On a narrow phone Mend has a row to itself, so that Undo doesn't move as Mend's label changes. */
-@media (max-width: 24rem) {
-  .repairs button { flex: 1 }
-  .repairs .primary { flex-basis: 100% }
+/* Mend takes the room that's left, whatever it says, so no button moves out from under a finger. */
+.repairs { display: grid; grid-template-columns: minmax(0, 1fr) auto auto; gap: 8px }
+.repairs .primary { padding-inline: 4px; white-space: nowrap }
+
+/* Where that might be too little for its longest label, it has a row to itself. */
+@container (max-width: 40ch) {
+  .repairs { grid-template-columns: repeat(2, minmax(0, 1fr)) }
+  .repairs .primary { grid-column: span 2 }
 }

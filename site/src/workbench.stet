@@ -46,7 +46,9 @@ view Spools() {
         {thread.label}
       </label>
     }
-    <p>{character_of(performance.thread)}</p>
+    for thread in Thread.all {
+      <p class.chosen={performance.thread == thread}>{character_of(thread)}</p>
+    }
   </fieldset>
 }
 
