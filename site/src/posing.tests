@@ -1,6 +1,7 @@
-import test_tabs { BrowserTab, css, wait }
+import test_tabs { BrowserTab, css, role, wait }
 import ./helpers {
-  as_delivered, canvas, color_at, open_show, pixel_of, point_at, seam_reports, sliders,
+  as_delivered, book, cab_book, canvas, color_at, open_on_touch_screen, open_show, pixel_of,
+  point_at, seam_reports, sliders,
 }
 import ./shape/vector { Vector, xy }
 
@@ -184,4 +185,60 @@ test "a routine stops when it's asked for again, replaced, or interrupted by a s
 
   wait(1500ms)
   expect not is_playing(tab, "Hail a cab") and tab.value("Stretch") == "0"
+}
+
+fn slider(label: Str) -> Text { role(:field, label) }
+
+// How far the page has been scrolled, give or take a constant.
+fn scroll_of(tab: BrowserTab) -> F64 { -tab.bounding_box(css("aside")).y }
+
+fn scroll_to_top(tab: BrowserTab) { tab.scroll_by(canvas, 0.0, -2000.0) }
+
+// Puts a finger on a control, some share of the way along it, and makes these moves before lifting.
+fn touch(tab: BrowserTab, control: Str, share: F64, moves: [Vector]) {
+  before = tab.bounding_box(control)
+  var point = xy(before.width * share, before.height / 2.0)
+  tab.finger_down(control, point.x, point.y)
+  for move in moves {
+    point += move
+    now = tab.bounding_box(control)
+    tab.finger_move(control, point.x, point.y + before.y - now.y)
+  }
+
+  tab.finger_up()
+}
+
+const up = xy(0.0, -150.0)
+
+test "a swipe up from the Bow slider only scrolls, though a tap or a sideways drag sets it" {
+  set_time_limit(2m)
+  tab = open_on_touch_screen(390, 844)
+  before = scroll_of(tab)
+  touch(tab, slider("Bow"), 0.9, [up])
+  wait(5s)
+  expect scroll_of(tab) > before + 100.0
+  expect sliders(tab) == ["0", "0", "0"] and seam_reports(tab) == as_delivered
+  expect tab.is_visible("Dares (0 of 9)")
+
+  scroll_to_top(tab)
+  touch(tab, slider("Bow"), 0.9, [])
+  expect tab.value("Bow").to_int() is some(71..=100)
+  tab.tap("At ease")
+  touch(tab, slider("Bow"), 0.5, [xy(-40.0, 0.0)])
+  expect sliders(tab) == ["-100", "0", "0"]
+}
+
+test "a swipe up from a slider neither stops a routine nor closes a replay" {
+  set_time_limit(2m)
+  tab = open_on_touch_screen(390, 844)
+  tab.tap("Hail a cab")
+  touch(tab, slider("Squat"), 0.5, [up])
+  expect is_playing(tab, "Hail a cab")
+  wait(7s)
+  expect book(tab) == cab_book
+
+  tab.tap("Replay")
+  scroll_to_top(tab)
+  touch(tab, slider("Bow"), 0.9, [up])
+  expect tab.is_visible(css(".replay")) and sliders(tab) == ["0", "0", "0"]
 }
