@@ -1,9 +1,12 @@
+import math { pi }
+import random
 import test_tabs { BrowserTab, css, role, wait }
 import ./helpers {
   as_delivered, book, cab_book, canvas, color_at, open_on_touch_screen, open_show, pixel_of,
-  point_at, seam_reports, sliders,
+  point_at, seam_reports, sliders, strike,
 }
-import ./shape/vector { Vector, xy }
+import ./rules/pose { Pose }
+import ./shape/vector { Vector, heading, xy }
 
 with test_tabs
 
@@ -241,4 +244,76 @@ test "a swipe up from a slider neither stops a routine nor closes a replay" {
   scroll_to_top(tab)
   touch(tab, slider("Bow"), 0.9, [up])
   expect tab.is_visible(css(".replay")) and sliders(tab) == ["0", "0", "0"]
+}
+
+const gentle_pose = Pose { bow: 0.2, squat: 0.2, reach: 0.2 }
+
+// The replay is open because anything that acts on the real show would close it.
+fn open_replay_on_phone() -> BrowserTab {
+  tab = open_on_touch_screen(390, 844)
+  strike(tab, Pose { reach: 1.0 }, 2s)
+  strike(tab, gentle_pose, 1s)
+  tab.tap("Replay")
+  tab
+}
+
+fn is_undisturbed(tab: BrowserTab) -> Bool {
+  tab.count(css(".replay")) == 1 and sliders(tab) == ["20", "20", "20"]
+}
+
+test "a swipe that scrolls the page does nothing else, wherever it starts and however it goes" {
+  set_time_limit(3m)
+  control = each(slider("Bow"), slider("Squat"), slider("Stretch"), "Hail a cab", "At ease")
+  var rng = random.new(control.size)
+  tab = open_replay_on_phone()
+  top = scroll_of(tab)
+
+  // A finger wobbles sideways as it lands, sets off some degrees from straight up, and then turns.
+  for degrees in [0, 10, 20, 30, 40, 44, 45, 46, 50, 70] {
+    for side in [-1.0, 1.0] {
+      wobble = xy(side * F64(rng.below(3)) * 4.0, 0.0)
+      angles = [side * F64(degrees) * pi / 180.0, (rng.float() - 0.5) * pi]
+      touch(tab, control, 0.05 + 0.9 * rng.float(), [wobble] + angles.map(it => heading(it) * 40.0))
+      if scroll_of(tab) > top {
+        expect is_undisturbed(tab)
+        scroll_to_top(tab)
+      } else {
+        expect degrees > 20
+        strike(tab, gentle_pose, 0s)
+        tab.tap("Replay")
+      }
+    }
+  }
+}
+
+test "a second finger that lands on a slider while the page is scrolling doesn't set it" {
+  tab = open_replay_on_phone()
+  tab.finger_down("At ease", 10.0, 10.0)
+  tab.finger_move("At ease", 10.0, -40.0)
+  tab.finger_down(slider("Bow"), 70.0, 10.0, finger: 2)
+  for finger in [2, 1] { tab.finger_up(finger: finger) }
+  expect is_undisturbed(tab)
+}
+
+test "a slider follows a sideways finger before it lifts, and the keyboard and mouse after a swipe" {
+  set_time_limit(2m)
+  tab = open_on_touch_screen(390, 844)
+  (bow, width) = (slider("Bow"), tab.bounding_box(slider("Bow")).width)
+  tab.finger_down(bow, width / 2.0, 10.0)
+  tab.finger_move(bow, width, 14.0)
+  wait(1s)
+  expect tab.value("Bow") == "100" and color_at(tab, hat_when_standing) == ""
+  tab.finger_up()
+
+  touch(tab, bow, 0.1, [xy(0.0, -40.0)])
+  tab.press_in("Bow", "left")
+  expect tab.value("Bow") == "99"
+  scroll_to_top(tab)
+  touch(tab, bow, 0.1, [xy(0.0, -40.0)])
+  scroll_to_top(tab)
+  tab.point_at(bow, width / 2.0, 10.0)
+  tab.pointer_down()
+  expect tab.value("Bow").to_int() is some(-3..=3)
+  tab.point_at(bow, -10.0, 60.0)
+  expect tab.value("Bow") == "-100"
 }
