@@ -2,6 +2,7 @@
 import ./performance
 import ./rules/pose { Pose, at_ease }
 import ./show/routine { Routine }
+import ./slider { Slider }
 
 pub view Posing() {
   live aim = performance.aim
@@ -38,19 +39,4 @@ pub view Posing() {
       <button type="button" on.click={performance.hold(at_ease)}>"At ease"</button>
     </div>
   </section>
-}
-
-view Slider(label: Str, amount: F64, least: Int = 0, on.slide: F64) {
-  percent = (amount * 100.0).round().to_int_clamped(-100, 100)
-
-  <label>
-    {label}
-    <input
-      type="range"
-      min={least}
-      max="100"
-      value={percent}
-      on.input={on.slide(F64(value) / 100.0)}
-    />
-  </label>
 }

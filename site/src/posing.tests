@@ -192,12 +192,13 @@ test "a routine stops when it's asked for again, replaced, or interrupted by a s
 
 fn slider(label: Str) -> Text { role(:field, label) }
 
-// How far the page has been scrolled, give or take a constant.
-fn scroll_of(tab: BrowserTab) -> F64 { -tab.bounding_box(css("aside")).y }
+// How far down the page has been scrolled.
+fn scroll_of(tab: BrowserTab) -> F64 { -tab.bounding_box(css("main")).y }
 
 fn scroll_to_top(tab: BrowserTab) { tab.scroll_by(canvas, 0.0, -2000.0) }
 
 // Puts a finger on a control, some share of the way along it, and makes these moves before lifting.
+// It stops at the sides of a phone's screen.
 fn touch(tab: BrowserTab, control: Str, share: F64, moves: [Vector]) {
   before = tab.bounding_box(control)
   var point = xy(before.width * share, before.height / 2.0)
@@ -205,7 +206,11 @@ fn touch(tab: BrowserTab, control: Str, share: F64, moves: [Vector]) {
   for move in moves {
     point += move
     now = tab.bounding_box(control)
-    tab.finger_move(control, point.x, point.y + before.y - now.y)
+    tab.finger_move(
+      control,
+      (before.x + point.x).clamp(0.0, 389.0) - now.x,
+      before.y + point.y - now.y,
+    )
   }
 
   tab.finger_up()
