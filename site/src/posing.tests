@@ -6,7 +6,9 @@ import ./helpers {
   point_at, seam_reports, sliders, strike,
 }
 import ./rules/pose { Pose }
+import ./shape/figure { Figure }
 import ./shape/vector { Vector, heading, xy }
+import ./show/grip { Handle }
 
 with test_tabs
 
@@ -38,6 +40,52 @@ test "pulling his head bows him, and he springs back to the sliders' pose when i
   tab.pointer_up()
   wait(1s)
   expect sliders(tab) == ["0", "0", "20"] and color_at(tab, hat_when_standing) == hat_black
+}
+
+// Presses the "Pull to bow" dot, and returns its pixel.
+fn take_his_hat(tab: BrowserTab) -> Vector {
+  dot = pixel_of(tab, Handle.head.position(Figure(Pose {})))
+  tab.point_at(canvas, dot.x, dot.y)
+  tab.pointer_down()
+  dot
+}
+
+fn bow_of(tab: BrowserTab) -> Int {
+  tab.value("Bow").to_int() else panic("a slider has a number")
+}
+
+fn bow_when_pulled_to(tab: BrowserTab, pixel: Vector) -> Int {
+  tab.point_at(canvas, pixel.x, pixel.y)
+  bow_of(tab)
+}
+
+test "pulling his hat down bows him, and drifting left from there eases him back without a jump" {
+  set_time_limit(3m)
+  tab = open_show()
+  dot = take_his_hat(tab)
+  var bow = bow_when_pulled_to(tab, dot + xy(0.0, 200.0))
+  expect bow >= 50
+  for left in 1..=350 {
+    next = bow_when_pulled_to(tab, dot + xy(-F64(left), 200.0))
+    expect (next - bow).abs() <= 5
+    bow = next
+    if left == 20 {
+      wait(2s)
+      expect bow > 0 and seam_reports(tab)[2] == "5 of 5 holding, tight"
+    }
+  }
+}
+
+test "pulling his hat left leans him right back, and pulling it right and down bows him fully" {
+  tab = open_show()
+  dot = take_his_hat(tab)
+  expect bow_of(tab) == 0
+  expect bow_when_pulled_to(tab, dot + xy(-300.0, 0.0)) == -100
+  wait(3s)
+  expect seam_reports(tab)[2] == "0 of 5 holding, tight"
+  tab.pointer_up()
+  tab.click("New suit")
+  expect bow_when_pulled_to(tab, take_his_hat(tab) + xy(350.0, 300.0)) == 100
 }
 
 test "a pull ends when a menu opens over it, or the player takes up the needle" {
@@ -230,7 +278,7 @@ test "a swipe up from the Bow slider only scrolls, though a tap or a sideways dr
 
   scroll_to_top(tab)
   touch(tab, slider("Bow"), 0.9, [])
-  expect tab.value("Bow").to_int() is some(71..=100)
+  expect bow_of(tab) > 70
   tab.tap("At ease")
   touch(tab, slider("Bow"), 0.5, [xy(-40.0, 0.0)])
   expect sliders(tab) == ["-100", "0", "0"]
@@ -318,7 +366,7 @@ test "a slider follows a sideways finger before it lifts, and the keyboard and m
   scroll_to_top(tab)
   tab.point_at(bow, width / 2.0, 10.0)
   tab.pointer_down()
-  expect tab.value("Bow").to_int() is some(-3..=3)
+  expect bow_of(tab).abs() <= 3
   tab.point_at(bow, -10.0, 60.0)
   expect tab.value("Bow") == "-100"
 }
