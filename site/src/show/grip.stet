@@ -60,3 +60,18 @@ fn Grip.nearest_bow(self) -> F64 {
   bows = steps.filter(bow => bow.abs() < 1.0) + [-1.0, 1.0]
   bows.min_by(bow => Figure(Pose { ..@from, bow }).head().distance_to(wanted)) else @from.bow
 }
+
+// Whatever pose he was in, and whichever handle is held, his bow follows the pointer without a
+// jump. It changes by at most a hundredth for each unit that the pointer goes across or down the
+// stage.
+pub proof fn bow_never_jumps(grip: Grip, next: Vector, pose: Pose) {
+  require grip.from.bow.abs() <= 1.0, pose.bow.abs() <= 1.0
+  require is_near_the_stage(grip.start), is_near_the_stage(grip.end), is_near_the_stage(next)
+
+  spec moved = (next.x - grip.end.x).abs() + (next.y - grip.end.y).abs()
+  claim (Grip { ..grip, end: next }.pull(pose).bow - grip.pull(pose).bow).abs()
+    <= moved / 100.0 + 1e-6
+}
+
+// Rounding needs some bound, and this one is over a thousand stages wide.
+spec fn is_near_the_stage(point: Vector) -> Bool { point.x.abs() <= 1e6 and point.y.abs() <= 1e6 }

@@ -1,3 +1,5 @@
+import ../shape/camera { always_in_view }
+
 fn pulled(handle: Handle, by: Vector, from: Pose = Pose {}) -> Pose {
   Grip { handle, from, start: xy(10.0, -300.0), end: xy(10.0, -300.0) + by }.pull(from)
 }
@@ -34,4 +36,46 @@ test "a pointer that hasn't moved leaves him in just the pose that he was in" (
 ) {
   from = Pose { bow: F64(2 * bow - 1000), squat: F64(squat), reach: F64(reach) } / 1000.0
   expect pulled(handle, Vector {}, from: from) == from
+}
+
+type Offset = Int where -400 <= it <= 400
+
+test "along any line, a pull changes his pose a little at a time, and never against the pointer" (
+  handle: Handle,
+  bow: Thousandths,
+  squat: Thousandths,
+  offset: Offset,
+  is_downward: Bool,
+) {
+  from = Pose { bow: F64(2 * bow - 1000), squat: F64(squat) } / 1000.0
+  poses = List.filled_by(201, step => {
+    along = F64(step - 100) * 4.0
+    pulled(
+      handle,
+      if is_downward { xy(F64(offset), along) } else { xy(along, F64(offset)) },
+      from: from,
+    )
+  })
+
+  for i in 1..poses.size {
+    change = poses[i] - poses[i - 1]
+    expect 0.0 <= change.bow <= 0.05
+      and 0.0 <= change.squat <= 0.05
+      and -0.05 <= change.reach <= 0.0
+  }
+}
+
+test "wherever he's taken hold of to bow, both ends of Bow are within the least stage that's shown" {
+  from = Pose { bow: each(-1.0, -0.5, 0.0, 0.5, 1.0), squat: each(0.0, 0.5, 1.0) }
+  figure = Figure(from)
+  (top_left, bottom_right) =
+    (always_in_view.center - always_in_view.reach, always_in_view.center + always_in_view.reach)
+  for x in 0..=68 {
+    for y in 0..=74 {
+      start = top_left + xy(F64(x), F64(y)) * 10.0
+      if handle_at(figure, start) != Handle.head { continue }
+      expect Grip { handle: :head, from, start, end: top_left }.pull(from).bow == -1.0
+      expect Grip { handle: :head, from, start, end: bottom_right }.pull(from).bow == 1.0
+    }
+  }
 }
