@@ -3,9 +3,16 @@ import ../rules/pose { Pose }
 import ../shape/figure { Figure }
 import ../shape/vector { Vector, heading, xy }
 
+part proofs/grip
+
 // How far his hips sink in a full squat, and how far his hand rises in a full stretch.
 const squat_depth = 120.0
 const reach_height = 280.0
+
+// How far a pull goes, right and down added together, for a full bow, and how far the other way for
+// a full lean. They're about as far as his head goes, so that it keeps near the pointer.
+const bow_travel = 420.0
+const lean_travel = 120.0
 
 pub table Handle | hint: Str {
   head           | "Pull to bow"
@@ -44,7 +51,7 @@ pub data Grip { handle: Handle, from: Pose, start: Vector, end: Vector }
 pub fn Grip.pull(self, pose: Pose) -> Pose {
   fall = @end.y - @start.y
   pulled = match @handle {
-    :head => Pose { ..pose, bow: @nearest_bow() }
+    :head => Pose { ..pose, bow: @bow() }
     :hips => Pose { ..pose, squat: @from.squat + fall / squat_depth }
     :hand => Pose { ..pose, reach: @from.reach - fall / reach_height }
   }
@@ -52,13 +59,21 @@ pub fn Grip.pull(self, pose: Pose) -> Pose {
   pulled.limited()
 }
 
-// The bow that brings his head nearest to where it has been pulled. Those that are tried are
-// counted from the one that he was in, so that merely taking hold doesn't move him.
-fn Grip.nearest_bow(self) -> F64 {
-  wanted = Figure(@from).head() + @end - @start
-  steps = List.filled_by(201, step => @from.bow + F64(step - 100) / 50.0)
-  bows = steps.filter(bow => bow.abs() < 1.0) + [-1.0, 1.0]
-  bows.min_by(bow => Figure(Pose { ..@from, bow }).head().distance_to(wanted)) else @from.bow
+// It's counted from the bow that he was in, so that merely taking hold doesn't move him.
+fn Grip.bow(self) -> F64 {
+  begun = travel_to(@from)
+  @from.bow + (bow_after(begun + @travel()) - bow_after(begun))
+}
+
+// Lifting his head takes out the bow that he had, and then does no more.
+fn Grip.travel(self) -> F64 {
+  @end.x - @start.x + max(@end.y - @start.y, -@from.forward() * bow_travel)
+}
+
+fn travel_to(pose: Pose) -> F64 { pose.forward() * bow_travel - pose.backward() * lean_travel }
+
+fn bow_after(travel: F64) -> F64 {
+  if travel < 0.0 { travel / lean_travel } else { travel / bow_travel }
 }
 
 // Whatever pose he was in, and whichever handle is held, his bow follows the pointer without a
@@ -71,6 +86,18 @@ pub proof fn bow_never_jumps(grip: Grip, next: Vector, pose: Pose) {
   spec moved = (next.x - grip.end.x).abs() + (next.y - grip.end.y).abs()
   claim (Grip { ..grip, end: next }.pull(pose).bow - grip.pull(pose).bow).abs()
     <= moved / 100.0 + 1e-6
+
+  later = Grip { ..grip, end: next }
+  travel_is_gentle(grip, later, moved)
+  bow_is_gentle(grip.from.bow, travel_to(grip.from), grip.travel(), later.travel(), moved)
+  clamp_is_gentle(grip.bow(), later.bow(), moved)
+  prove grip.pull(pose).bow
+    == (if grip.handle == :head { grip.bow() } else { pose.bow }).clamp(-1.0, 1.0)
+  prove later.pull(pose).bow
+    == (if grip.handle == :head { later.bow() } else { pose.bow }).clamp(-1.0, 1.0)
+  prove if grip.handle != :head {
+    (later.pull(pose).bow - grip.pull(pose).bow).abs() <= moved / 100.0 + 1e-6
+  }
 }
 
 // Rounding needs some bound, and this one is over a thousand stages wide.

@@ -14,9 +14,23 @@ test "each hint is drawn on the handle that it names" {
 
 test "his head follows the pointer forward and back, as far as he can go" {
   halfway = Figure(Pose { bow: 0.5 }).head() - Figure(Pose {}).head()
-  expect pulled(:head, halfway) == Pose { bow: 0.5 }
+  expect (pulled(:head, halfway).bow - 0.5).abs() < 0.01
   expect pulled(:head, xy(400.0, 900.0)) == Pose { bow: 1.0 }
   expect pulled(:head, xy(-900.0, 0.0)) == Pose { bow: -1.0 }
+}
+
+test "right and down add up to bow him, left counts against them, and lifting only straightens him" {
+  for by in [xy(210.0, 0.0), xy(0.0, 210.0), xy(140.0, 70.0), xy(-90.0, 300.0)] {
+    expect pulled(:head, by) == Pose { bow: 0.5 }
+  }
+
+  expect pulled(:head, xy(-200.0, 200.0)) == Pose {}
+  expect pulled(:head, xy(-60.0, 0.0)) == Pose { bow: -0.5 }
+  expect pulled(:head, xy(0.0, 270.0), from: Pose { bow: -0.5 }) == Pose { bow: 0.5 }
+  expect pulled(:head, xy(0.0, -210.0), from: Pose { bow: 1.0 }) == Pose { bow: 0.5 }
+  for bow in [-0.5, 0.0, 0.5] {
+    expect pulled(:head, xy(0.0, -900.0), from: Pose { bow }) == Pose { bow: min(bow, 0.0) }
+  }
 }
 
 test "a pull starts from the pose that he's in, and leaves the rest of it alone" {
