@@ -24,11 +24,19 @@ develop = async png => {
 };
 
 column = element => {
-  const box = element.getBoundingClientRect();
-  const [top, bottom] = [Math.round(box.top), Math.round(box.bottom)];
+  const [box, style] = [element.getBoundingClientRect(), getComputedStyle(element)];
+  const outline = style.outlineStyle == "none" ? 0 : parseInt(style.outlineWidth);
+  const [top, bottom] = [Math.round(box.top) - outline, Math.round(box.bottom) + outline];
   return Array.from({ length: bottom - top }, (_, y) =>
     picture.getImageData(box.left + box.width / 2, top + y, 1, 1).data.join());
 };
+
+// Whatever has paint on it and no words, and so says all that it has to say by its colors.
+wordless = () => all("main :not(button, input, canvas, svg, svg *)").filter(it => {
+  const style = getComputedStyle(it);
+  const isPainted = style.backgroundImage != "none" || style.backgroundColor != "rgba(0, 0, 0, 0)";
+  return !it.textContent.trim() && (isPainted || style.outlineStyle != "none");
+});
 """
 
 
@@ -108,6 +116,23 @@ def check_threads(page):
             yield f"In the {theme} theme, the threads {feet} don't each match just their own spool."
 
 
+def check_all_that_is_wordless(page):
+    page.run("setBow(70)")
+    page.wait_until("all('.broken').length >= 2")
+    page.run("press('Replay')")
+    page.wait_until("all('.replay').length == 1")
+    page.run("press('Next snap')")
+    page.wait_until("['.full', '.broken', '.marked'].every(it => all(it).length > 0)")
+    page.look(None)
+    plain = page.run("(painted = wordless()).map(column)")
+    names = page.run("painted.map(it => it.cloneNode().outerHTML)")
+    for theme in THEMES:
+        page.look(theme)
+        changed = [name for name, a, b in zip(names, plain, page.run("painted.map(column)")) if a != b]
+        if changed:
+            yield f"The {theme} theme changes {len(changed)} of {len(names)} things that have no words, such as {changed[0]}"
+
+
 class Handler(http.server.SimpleHTTPRequestHandler):
     def log_message(self, *_):
         pass
@@ -126,7 +151,7 @@ with tempfile.TemporaryDirectory(ignore_cleanup_errors=True) as profile:
         page.call("Page.navigate", url=f"http://127.0.0.1:{server.server_port}/")
         page.wait_until("document.querySelector('.gauge') != null")
         page.run(HELPERS)
-        faults = [*check_heights(page), *check_threads(page)]
+        faults = [*check_heights(page), *check_threads(page), *check_all_that_is_wordless(page)]
     finally:
         page.process.terminate()
         page.process.wait()
