@@ -27,7 +27,7 @@
   height: 26px;
   border-block: 4px solid #8a5a32;
   border-radius: 3px;
-  background: repeating-linear-gradient(172deg, var(--thread) 0 3px, #0005 3px 4px) center / 15px 100% no-repeat;
+  background: repeating-linear-gradient(172deg, var(--thread) 0 3px, #aaa7a0 3px 4px) center / 15px 100% no-repeat;
 }
 
 header { display: flex; align-items: baseline; justify-content: space-between; margin-bottom: -8px }
@@ -51,6 +51,9 @@ header small { color: var(--muted-foreground) }
 .gauge > .broken > span { display: none }
 .gauge > .broken::after { content: "×"; color: #ff8a75; font-size: 1.1rem }
 .gauge > .marked { border-radius: 3px; outline: 3px solid var(--mark) }
+
+/* Their colors are all that they have to say, so a high-contrast theme mustn't take those away. */
+.gauge, .spool { forced-color-adjust: none }
 
 /* As a replay's controls come and go above it, the browser holds the workbench still by whatever is
    at the top of the window. A bar won't do for that, since it changes height at the same moment. */
