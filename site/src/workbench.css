@@ -2,7 +2,7 @@
 .spools legend { margin-bottom: 0; font: 600 1.1rem var(--font-heading) }
 
 /* The descriptions lie on top of each other, so the longest sets the height whichever one shows. */
-.spools p { grid-area: 2 / 1 / auto / -1; font-size: 0.9rem; line-height: 1.35; color: var(--muted-foreground) }
+.spools p { grid-area: 2 / 1 / auto / -1; margin: 0; font-size: 0.9rem; line-height: 1.35; color: var(--muted-foreground) }
 .spools p:not(.chosen) { visibility: hidden }
 
 .spools label {
