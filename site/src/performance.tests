@@ -1,7 +1,7 @@
 import test_tabs { BrowserTab, css, wait }
 import ./helpers {
-  as_delivered, book, canvas, open_show, pixel_of, point_at, replay_button, seam_reports, sliders,
-  strike,
+  as_delivered, book, canvas, open_on_touch_screen, open_show, pixel_of, point_at, replay_button,
+  seam_reports, sliders, strike,
 }
 import ./rules/pattern { Spot }
 import ./shape/figure { Figure }
@@ -231,4 +231,40 @@ test "a pull goes on through Undo" {
   tab.press_in("Undo", "enter")
   point_at(tab, xy(330.0, -100.0))
   expect sliders(tab) == ["100", "0", "0"] and seam_reports(tab)[0] == as_delivered[0]
+}
+
+// Which of the trouser leg's stitches are elastic, from the top.
+fn elastic_in_leg(tab: BrowserTab) -> List<Bool> {
+  List.filled_by(10, at => {
+    bar = css(".seams li:nth-child(5) .gauge > span:nth-child({at + 1})")
+    (tab.attribute(bar, "style") else "").contains("#62e388")
+  })
+}
+
+test "a Resew over a stroke that's under way is undone first, and then the stroke" {
+  tab = open_show()
+  tab.click("Sew")
+  begin_stroke(tab, :leg, 5)
+  for control in ["Loose", "Resew trouser leg"] { tab.press_in(control, "space") }
+  expect seam_reports(tab)[4] == "10 of 10 holding, loose"
+  tab.pointer_up()
+  tab.click("Undo")
+  expect seam_reports(tab)[4] == "10 of 10 holding, mixed"
+  expect elastic_in_leg(tab) == List.filled_by(10, at => at < 5)
+  tab.click("Undo")
+  expect seam_reports(tab) == as_delivered and tab.is_disabled("Undo")
+}
+
+test "two fingers that sew one stitch in different threads are both undone, whichever lifts first" {
+  first_lifted = each(1, 2)
+  tab = open_on_touch_screen(1280, 800)
+  tab.tap("Sew")
+  pixel = pixel_of(tab, stitch(:leg, 5))
+  tab.finger_down(canvas, pixel.x, pixel.y, finger: 1)
+  tab.press_in("Loose", "space")
+  tab.finger_down(canvas, pixel.x, pixel.y, finger: 2)
+  for finger in [first_lifted, 3 - first_lifted] { tab.finger_up(finger: finger) }
+  tab.tap("Undo")
+  tab.tap("Undo")
+  expect seam_reports(tab) == as_delivered and tab.is_disabled("Undo")
 }
