@@ -1,10 +1,10 @@
 // The state of the show, and the ways in which the player can change it.
 import ./rules/gentleman { tick_seconds }
-import ./rules/pattern { Place }
+import ./rules/pattern { Place, Spot }
 import ./rules/pose { Pose, at_ease }
 import ./rules/sewing { Sewing }
 import ./rules/suit {
-  Suit, altered_and_mended, mended_with, nothing_healed, same_sewing, sewn_just_at,
+  Suit, altered_and_mended, is_real, mended_with, nothing_healed, same_sewing, sewn_just_at,
 }
 import ./rules/thread { Thread }
 import ./shape/vector { Vector }
@@ -130,6 +130,7 @@ pub fn drag(pointer: Int, point: Vector) {
 }
 
 pub fn let_go(pointer: Int) {
+  claim if old can_go_back(@history, @needles, @now) { can_go_back(@history, @needles, @now) }
   claim identical(@now, old @now)
   claim not @grips.has(pointer) and not @needles.has(pointer)
   claim if old @needles.get(pointer) is some(stroke) {
@@ -144,6 +145,7 @@ pub fn let_go(pointer: Int) {
 }
 
 pub fn let_go_of_everything() {
+  claim if old can_go_back(@history, @needles, @now) { can_go_back(@history, @needles, @now) }
   claim identical(@now, old @now)
   claim @grips.is_empty() and @needles.is_empty()
   claim identical(@history.sewings, all_sewings(old @history, old @needles))
@@ -153,6 +155,7 @@ pub fn let_go_of_everything() {
 }
 
 fn end_strokes() {
+  claim if old can_go_back(@history, @needles, @now) { can_go_back(@history, @needles, @now) }
   claim identical(@history.sewings, all_sewings(old @history, old @needles)) and @needles.is_empty()
 
   @history.add(@needles.values().map(stroke => stroke.sewing))
@@ -169,6 +172,7 @@ fn grab(pointer: Int, point: Vector) {
 }
 
 fn sew_to(pointer: Int, point: Vector) {
+  claim if old can_go_back(@history, @needles, @now) { can_go_back(@history, @needles, @now) }
   spec passed = spots_along(old @now.figure(), old @needles.get(pointer)?.end else point, point)
   claim sewn_just_at(old @now.man.suit, @now.man.suit, passed, old @thread)
 
@@ -197,6 +201,7 @@ pub fn choose(chosen: Thread) {
 }
 
 pub fn resew(place: Place) {
+  claim if old can_go_back(@history, @needles, @now) { can_go_back(@history, @needles, @now) }
   claim sewn_just_at(old @now.man.suit, @now.man.suit, place.spots(), @thread) and @replay is none
   claim is_recorded(old @history, @history, old @now.man.suit, @now.man.suit)
 
@@ -207,6 +212,7 @@ pub fn resew(place: Place) {
 }
 
 pub fn mend() {
+  claim if old can_go_back(@history, @needles, @now) { can_go_back(@history, @needles, @now) }
   claim mended_with(old @now.man.suit, @now.man.suit, @thread) and @replay is none
   claim is_recorded(old @history, @history, old @now.man.suit, @now.man.suit)
 
@@ -217,6 +223,7 @@ pub fn mend() {
 }
 
 pub fn alter_and_mend() {
+  claim if old can_go_back(@history, @needles, @now) { can_go_back(@history, @needles, @now) }
   claim if old @marked is some(spot) {
     altered_and_mended(old @now.man.suit, @now.man.suit, spot, @thread)
       and is_recorded(old @history, @history, old @now.man.suit, @now.man.suit)
@@ -234,6 +241,7 @@ pub fn alter_and_mend() {
 }
 
 pub fn undo() {
+  claim if old can_go_back(@history, @needles, @now) { can_go_back(@history, @needles, @now) }
   spec sewings = all_sewings(old @history, old @needles)
   claim if sewings.last() is some(latest) {
     latest.is_taken_back(old @now.man.suit, @now.man.suit)
@@ -261,6 +269,7 @@ fn has_a_sewing(earlier: History, strokes: Map<Int, Stroke>) -> Bool {
 }
 
 pub fn start_over() {
+  claim can_go_back(@history, @needles, @now) and not @history.has_forgotten
   claim @now.man.suit == Suit() and @replay is none
   claim @history.sewings.is_empty() and @needles.is_empty()
   claim every scene: Scene { not @film.has(scene) }
@@ -348,4 +357,15 @@ spec fn is_recorded(earlier: History, later: History, was: Suit, now: Suit) -> B
 // All that can be taken back, with any strokes that are under way as the latest.
 spec fn all_sewings(earlier: History, strokes: Map<Int, Stroke>) -> [Sewing] {
   earlier.followed_by(strokes.values().map(stroke => stroke.sewing))
+}
+
+// Whether undoing everything would leave every stitch and button in the thread that it was
+// delivered in, whichever of the strokes ends first.
+spec fn can_go_back(earlier: History, strokes: Map<Int, Stroke>, show: Show) -> Bool {
+  later = strokes.values().map(stroke => stroke.sewing)
+  every spot: Spot {
+    if is_real(spot) {
+      earlier.leads_back_past(later, spot, show.man.suit.at(spot).thread)
+    }
+  }
 }

@@ -1,3 +1,4 @@
+import random
 import test_tabs { BrowserTab, css, wait }
 import ./helpers {
   as_delivered, book, canvas, open_on_touch_screen, open_show, pixel_of, point_at, replay_button,
@@ -267,4 +268,38 @@ test "two fingers that sew one stitch in different threads are both undone, whic
   tab.tap("Undo")
   tab.tap("Undo")
   expect seam_reports(tab) == as_delivered and tab.is_disabled("Undo")
+}
+
+// Three fingers and Resew keep to four stitches, so that they often overlap. A play has twenty
+// steps, and so no more sewings than Undo can take back.
+test "however sewings overlap, undoing them all gives back the suit that was delivered" {
+  set_time_limit(3m)
+  var rng = random.new(each(0..3))
+  tab = open_on_touch_screen(1280, 800)
+  tab.tap("Sew")
+  pixels = [3, 4, 5, 6].map(number => pixel_of(tab, stitch(:leg, number)))
+  for _ in 0..4 {
+    var fingers = Set<Int>()
+    for _ in 0..20 {
+      tab.press_in(Thread.all[rng.below(3)].label, "space")
+      (finger, pixel) = (1 + rng.below(3), pixels[rng.below(4)])
+      match rng.below(10) {
+        0 => tab.press_in("Resew trouser leg", "enter")
+        1 => if tab.is_enabled("Undo") { tab.press_in("Undo", "enter") }
+        _ if not fingers.has(finger) => {
+          tab.finger_down(canvas, pixel.x, pixel.y, finger: finger)
+          fingers.add(finger)
+        }
+        2..=5 => tab.finger_move(canvas, pixel.x, pixel.y, finger: finger)
+        else => {
+          tab.finger_up(finger: finger)
+          fingers.swap_remove(finger)
+        }
+      }
+    }
+
+    while tab.is_enabled("Undo") { tab.press_in("Undo", "enter") }
+    expect seam_reports(tab) == as_delivered
+    for finger in fingers { tab.finger_up(finger: finger) }
+  }
 }
