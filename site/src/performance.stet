@@ -1,10 +1,10 @@
 // The state of the show, and the ways in which the player can change it.
 import ./rules/gentleman { tick_seconds }
-import ./rules/pattern { Place, Spot }
+import ./rules/pattern { Place }
 import ./rules/pose { Pose, at_ease }
 import ./rules/sewing { Sewing }
 import ./rules/suit {
-  Suit, altered_and_mended, is_real, mended_with, nothing_healed, same_sewing, sewn_just_at,
+  Suit, altered_and_mended, mended_with, nothing_healed, same_sewing, sewn_just_at,
 }
 import ./rules/thread { Thread }
 import ./shape/vector { Vector }
@@ -17,6 +17,9 @@ import ./show/replay { Direction, Replay }
 import ./show/routine { Routine }
 import ./show/scene { Scene }
 import ./show/show { Show }
+import ./show/strokes {
+  Stroke, can_go_back, gains_those_under, is_extended, is_recorded, sewings_of,
+}
 
 pub var now = opening_show()
 
@@ -47,9 +50,6 @@ pub var thread = Thread.elastic
 
 // The pointers that have hold of him, by their ids.
 pub var grips = Map<Int, Grip>()
-
-// A stroke of the needle that's under way: where it has got to, and what it has sewn so far.
-data Stroke { end: Vector, sewing: Sewing = Sewing {} }
 
 // The pointers that are sewing, by their ids, in the order that they were pressed.
 var needles = Map<Int, Stroke>()
@@ -130,7 +130,10 @@ pub fn drag(pointer: Int, point: Vector) {
 }
 
 pub fn let_go(pointer: Int) {
-  claim if old can_go_back(@history, @needles, @now) { can_go_back(@history, @needles, @now) }
+  claim if old can_go_back(@history, @needles, @now.man.suit) {
+    can_go_back(@history, @needles, @now.man.suit)
+  }
+
   claim identical(@now, old @now)
   claim not @grips.has(pointer) and not @needles.has(pointer)
   claim if old @needles.get(pointer) is some(stroke) {
@@ -145,7 +148,10 @@ pub fn let_go(pointer: Int) {
 }
 
 pub fn let_go_of_everything() {
-  claim if old can_go_back(@history, @needles, @now) { can_go_back(@history, @needles, @now) }
+  claim if old can_go_back(@history, @needles, @now.man.suit) {
+    can_go_back(@history, @needles, @now.man.suit)
+  }
+
   claim identical(@now, old @now)
   claim @grips.is_empty() and @needles.is_empty()
   claim identical(@history.sewings, all_sewings(old @history, old @needles))
@@ -155,7 +161,10 @@ pub fn let_go_of_everything() {
 }
 
 fn end_strokes() {
-  claim if old can_go_back(@history, @needles, @now) { can_go_back(@history, @needles, @now) }
+  claim if old can_go_back(@history, @needles, @now.man.suit) {
+    can_go_back(@history, @needles, @now.man.suit)
+  }
+
   claim identical(@history.sewings, all_sewings(old @history, old @needles)) and @needles.is_empty()
 
   @history.add(@needles.values().map(stroke => stroke.sewing))
@@ -163,6 +172,7 @@ fn end_strokes() {
 }
 
 fn grab(pointer: Int, point: Vector) {
+  claim identical(@replay, old @replay)
   claim @now.man.suit == old @now.man.suit and identical(@needles, old @needles)
 
   handle = handle_at(@now.figure(), point) else return
@@ -172,26 +182,30 @@ fn grab(pointer: Int, point: Vector) {
 }
 
 fn sew_to(pointer: Int, point: Vector) {
-  claim if old can_go_back(@history, @needles, @now) { can_go_back(@history, @needles, @now) }
-  spec passed = spots_along(old @now.figure(), old @needles.get(pointer)?.end else point, point)
-  claim sewn_just_at(old @now.man.suit, @now.man.suit, passed, old @thread)
-
-  // The stroke goes on holding the threads that it has replaced since it was pressed.
-  spec so_far = old @needles.get(pointer)?.sewing else Sewing {}
-  claim @needles.has(pointer) and every start: Suit {
-    if so_far.is_between(start, old @now.man.suit) {
-      @needles[pointer].sewing.is_between(start, @now.man.suit)
-    }
+  claim identical(@replay, old @replay)
+  claim if old can_go_back(@history, @needles, @now.man.suit) {
+    can_go_back(@history, @needles, @now.man.suit)
   }
 
-  claim identical(@history, old @history)
+  spec passed = spots_along(old @now.figure(), old @needles.get(pointer)?.end else point, point)
+  claim sewn_just_at(old @now.man.suit, @now.man.suit, passed, old @thread)
+  claim is_extended(old @needles, @needles, pointer, old @now.man.suit, @now.man.suit)
 
-  var stroke = @needles.get(pointer) else Stroke { end: point }
+  claim gains_those_under(
+    old @history,
+    @history,
+    old @needles,
+    pointer,
+    old @now.man.suit,
+    @now.man.suit,
+  )
+
   was = copy @now.man.suit
-  @now.sew(spots_along(@now.figure(), stroke.end, point), @thread)
-  stroke.end = point
-  stroke.sewing.extend(was, @now.man.suit)
-  @needles[pointer] = stroke
+  prove identical(was, old @now.man.suit)
+    and identical(@history, old @history)
+    and identical(@needles, old @needles)
+  @now.sew(spots_along(@now.figure(), @needles.get(pointer)?.end else point, point), @thread)
+  strokes.extend(edit @history, edit @needles, pointer, point, was, @now.man.suit)
 }
 
 pub fn choose(chosen: Thread) {
@@ -201,32 +215,47 @@ pub fn choose(chosen: Thread) {
 }
 
 pub fn resew(place: Place) {
-  claim if old can_go_back(@history, @needles, @now) { can_go_back(@history, @needles, @now) }
+  claim if old can_go_back(@history, @needles, @now.man.suit) {
+    can_go_back(@history, @needles, @now.man.suit)
+  }
+
   claim sewn_just_at(old @now.man.suit, @now.man.suit, place.spots(), @thread) and @replay is none
-  claim is_recorded(old @history, @history, old @now.man.suit, @now.man.suit)
+  claim is_recorded(old @history, @history, old @needles, old @now.man.suit, @now.man.suit)
 
   close_replay()
   was = copy @now.man.suit
+  prove identical(was, old @now.man.suit)
+    and identical(@history, old @history)
+    and identical(@needles, old @needles)
   @now.sew(place.spots(), @thread)
-  @history.add([Sewing.between(was, @now.man.suit)])
+  strokes.record(edit @history, edit @needles, was, @now.man.suit)
 }
 
 pub fn mend() {
-  claim if old can_go_back(@history, @needles, @now) { can_go_back(@history, @needles, @now) }
+  claim if old can_go_back(@history, @needles, @now.man.suit) {
+    can_go_back(@history, @needles, @now.man.suit)
+  }
+
   claim mended_with(old @now.man.suit, @now.man.suit, @thread) and @replay is none
-  claim is_recorded(old @history, @history, old @now.man.suit, @now.man.suit)
+  claim is_recorded(old @history, @history, old @needles, old @now.man.suit, @now.man.suit)
 
   close_replay()
   was = copy @now.man.suit
+  prove identical(was, old @now.man.suit)
+    and identical(@history, old @history)
+    and identical(@needles, old @needles)
   @now.mend(@thread)
-  @history.add([Sewing.between(was, @now.man.suit)])
+  strokes.record(edit @history, edit @needles, was, @now.man.suit)
 }
 
 pub fn alter_and_mend() {
-  claim if old can_go_back(@history, @needles, @now) { can_go_back(@history, @needles, @now) }
+  claim if old can_go_back(@history, @needles, @now.man.suit) {
+    can_go_back(@history, @needles, @now.man.suit)
+  }
+
   claim if old @marked is some(spot) {
     altered_and_mended(old @now.man.suit, @now.man.suit, spot, @thread)
-      and is_recorded(old @history, @history, old @now.man.suit, @now.man.suit)
+      and is_recorded(old @history, @history, old @needles, old @now.man.suit, @now.man.suit)
       and @replay is none
   } else {
     identical(@now, old @now) and identical(@history, old @history)
@@ -235,13 +264,18 @@ pub fn alter_and_mend() {
   spot = copy @marked else return
   close_replay()
   was = copy @now.man.suit
-  prove identical(was, old @now.man.suit) and identical(@history, old @history)
+  prove identical(was, old @now.man.suit)
+    and identical(@history, old @history)
+    and identical(@needles, old @needles)
   @now.alter_and_mend(spot, @thread)
-  @history.add([Sewing.between(was, @now.man.suit)])
+  strokes.record(edit @history, edit @needles, was, @now.man.suit)
 }
 
 pub fn undo() {
-  claim if old can_go_back(@history, @needles, @now) { can_go_back(@history, @needles, @now) }
+  claim if old can_go_back(@history, @needles, @now.man.suit) {
+    can_go_back(@history, @needles, @now.man.suit)
+  }
+
   spec sewings = all_sewings(old @history, old @needles)
   claim if sewings.last() is some(latest) {
     latest.is_taken_back(old @now.man.suit, @now.man.suit)
@@ -262,14 +296,14 @@ pub fn undo() {
   if @history.take_latest() is some(sewing) { @now.undo(sewing) }
 }
 
-fn has_a_sewing(earlier: History, strokes: Map<Int, Stroke>) -> Bool {
-  claim result == not all_sewings(earlier, strokes).is_empty()
+fn has_a_sewing(earlier: History, under_way: Map<Int, Stroke>) -> Bool {
+  claim result == not all_sewings(earlier, under_way).is_empty()
 
-  not earlier.sewings.is_empty() or strokes.values().any(stroke => stroke.sewing.counts())
+  not earlier.sewings.is_empty() or under_way.values().any(stroke => stroke.sewing.counts())
 }
 
 pub fn start_over() {
-  claim can_go_back(@history, @needles, @now) and not @history.has_forgotten
+  claim can_go_back(@history, @needles, @now.man.suit) and not @history.has_forgotten
   claim @now.man.suit == Suit() and @replay is none
   claim @history.sewings.is_empty() and @needles.is_empty()
   claim every scene: Scene { not @film.has(scene) }
@@ -349,23 +383,7 @@ fn catch_up(edit show: Show, edit film: Film, edit seconds: F64, pulled: Pose?) 
   }
 }
 
-// Whether whatever changed the suit's threads has joined the history, as one sewing.
-spec fn is_recorded(earlier: History, later: History, was: Suit, now: Suit) -> Bool {
-  identical(later.sewings, earlier.followed_by([Sewing.between(was, now)]))
-}
-
 // All that can be taken back, with any strokes that are under way as the latest.
-spec fn all_sewings(earlier: History, strokes: Map<Int, Stroke>) -> [Sewing] {
-  earlier.followed_by(strokes.values().map(stroke => stroke.sewing))
-}
-
-// Whether undoing everything would leave every stitch and button in the thread that it was
-// delivered in, whichever of the strokes ends first.
-spec fn can_go_back(earlier: History, strokes: Map<Int, Stroke>, show: Show) -> Bool {
-  later = strokes.values().map(stroke => stroke.sewing)
-  every spot: Spot {
-    if is_real(spot) {
-      earlier.leads_back_past(later, spot, show.man.suit.at(spot).thread)
-    }
-  }
+spec fn all_sewings(earlier: History, under_way: Map<Int, Stroke>) -> [Sewing] {
+  earlier.followed_by(sewings_of(under_way))
 }

@@ -303,3 +303,15 @@ test "however sewings overlap, undoing them all gives back the suit that was del
     for finger in fingers { tab.finger_up(finger: finger) }
   }
 }
+
+test "a stroke ends when another sewing changes a thread that it put in, and only then" {
+  (spool, seam) = each(("Loose", "trouser leg"), ("Elastic", "trouser leg"), ("Loose", "back"))
+  tab = open_show()
+  tab.click("Sew")
+  begin_stroke(tab, :leg, 5)
+  for control in [spool, "Resew {seam}", "Tight"] { tab.press_in(control, "space") }
+  before = copy seam_reports(tab)[4]
+  for number in [10, 1] { point_at(tab, stitch(:leg, number)) }
+  has_ended = spool == "Loose" and seam == "trouser leg"
+  expect seam_reports(tab)[4] == if has_ended { before } else { "10 of 10 holding, tight" }
+}

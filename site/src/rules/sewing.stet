@@ -43,6 +43,12 @@ pub fn Sewing.extend(edit self, was: Suit, now: Suit) {
 // A sewing that changed no thread doesn't count.
 pub fn Sewing.counts(self) -> Bool { not @replaced.is_empty() }
 
+pub fn Sewing.overlaps(self, other: Sewing) -> Bool {
+  claim result == any spot: Spot { @replaced.has(spot) and other.replaced.has(spot) }
+
+  @replaced.any((spot, _) => other.replaced.has(spot))
+}
+
 // Whether it has just those whose threads differ, each with the thread that it had at first.
 pub spec fn Sewing.is_between(self, was: Suit, now: Suit) -> Bool {
   every spot: Spot {

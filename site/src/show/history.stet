@@ -32,6 +32,7 @@ pub fn History.add(edit self, later: [Sewing]) {
 }
 
 pub fn History.take_latest(edit self) -> Sewing? {
+  claim @has_forgotten == old @has_forgotten
   claim every spot: Spot {
     every thread: Thread {
       if (old self).leads_back(spot, thread) {
@@ -55,6 +56,8 @@ pub spec fn History.followed_by(self, later: [Sewing]) -> [Sewing] {
 // delivered in. That's the earliest one's doing, since it's undone last. Nothing is asked of a
 // history that has forgotten a sewing.
 pub spec fn History.leads_back(self, spot: Spot, thread: Thread) -> Bool {
+  opaque
+
   earliest = @sewings.first_where(sewing => sewing.replaced.has(spot))
   @has_forgotten or (earliest?.replaced.get(spot) else thread) == spot.place.delivered_in
 }
