@@ -293,7 +293,17 @@ pub fn undo() {
 
   close_replay()
   end_strokes()
-  if @history.take_latest() is some(sewing) { @now.undo(sewing) }
+  take_back_latest(edit @history, edit @now)
+}
+
+fn take_back_latest(edit earlier: History, edit show: Show) {
+  claim every idle: Map<Int, Stroke> {
+    if idle.is_empty() and can_go_back(old earlier, idle, old show.man.suit) {
+      can_go_back(earlier, idle, show.man.suit)
+    }
+  }
+
+  if earlier.take_latest() is some(sewing) { show.undo(sewing) }
 }
 
 fn has_a_sewing(earlier: History, under_way: Map<Int, Stroke>) -> Bool {
@@ -303,8 +313,8 @@ fn has_a_sewing(earlier: History, under_way: Map<Int, Stroke>) -> Bool {
 }
 
 pub fn start_over() {
-  claim can_go_back(@history, @needles, @now.man.suit) and not @history.has_forgotten
   claim @now.man.suit == Suit() and @replay is none
+  claim can_go_back(@history, @needles, @now.man.suit) and not @history.has_forgotten
   claim @history.sewings.is_empty() and @needles.is_empty()
   claim every scene: Scene { not @film.has(scene) }
 

@@ -19,17 +19,8 @@ proof fn bow_is_gentle(bow: F64, begun: F64, a: F64, b: F64, moved: F64) {
   claim (second - first).abs() <= moved / 100.0 + 1e-7
   claim first.abs() <= 1e7 and second.abs() <= 1e7
 
-  prove ((begun + b) - (begun + a)).abs() <= moved + 2e-7
-  bow_after_is_gentle(begun + a, begun + b)
-  bow_after_is_gentle(begun, begun)
   prove (bow_after(begun + b) - bow_after(begun + a)).abs() <= moved / 105.0 + 1e-8
   shift_is_gentle(bow, bow_after(begun), bow_after(begun + a), bow_after(begun + b), moved)
-}
-
-proof fn bow_after_is_gentle(a: F64, b: F64) {
-  require a.abs() <= 1e7, b.abs() <= 1e7
-  claim (bow_after(b) - bow_after(a)).abs() <= (b - a).abs() / 110.0 + 1e-9
-  claim bow_after(a).abs() <= 1e6 and bow_after(b).abs() <= 1e6
 }
 
 proof fn shift_is_gentle(bow: F64, base: F64, a: F64, b: F64, moved: F64) {

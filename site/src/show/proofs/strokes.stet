@@ -50,21 +50,10 @@ proof fn ending_leads_back(
   require before.leads_back_past(sewings_of(held), spot, thread)
   claim after.leads_back_past(sewings_of(kept), spot, thread)
 
-  ended = sewn_over(held, later, but_for)
   by_id(before, held, spot, thread)
   ended_are_those_under(held, later, but_for, spot)
-  prove every sewing in ended {
-    if sewing.replaced.get(spot) is some(replaced) { before.leads_back(spot, replaced) }
-  }
-
-  prove every it: Thread {
-    if before.leads_back(spot, it) or ended.any(sewing => sewing.replaced.has(spot)) {
-      after.leads_back(spot, it)
-    }
-  }
 
   prove leads_back_by_id(after, kept, spot, thread)
-  by_id(after, kept, spot, thread)
 }
 
 proof fn extending_leads_back(
@@ -94,7 +83,5 @@ proof fn extending_leads_back(
 
   claim history.leads_back_past(sewings_of(extended), spot, now)
 
-  by_id(history, held, spot, was)
   prove leads_back_by_id(history, extended, spot, now)
-  by_id(history, extended, spot, now)
 }
