@@ -88,6 +88,17 @@ test "pulling his hat left leans him right back, and pulling it right and down b
   expect bow_when_pulled_to(tab, take_his_hat(tab) + xy(350.0, 300.0)) == 100
 }
 
+test "a pull goes on from where it was when the window changes size, as when a phone is turned" {
+  (width, height) = each((900, 800), (1280, 560), (390, 844), (844, 390))
+  tab = open_show()
+  pixel = take_his_hat(tab) + xy(-100.0, 200.0)
+  bow = bow_when_pulled_to(tab, pixel)
+  tab.resize(width, height)
+  wait(400ms)
+  expect (bow_when_pulled_to(tab, pixel + xy(0.0, 1.0)) - bow).abs() <= 5
+  expect bow_when_pulled_to(tab, pixel + xy(0.0, 60.0)) > bow + 10
+}
+
 test "a pull ends when a menu opens over it, or the player takes up the needle" {
   tab = open_show()
   point_at(tab, face)
