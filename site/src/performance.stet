@@ -124,9 +124,15 @@ pub fn drag(pointer: Int, point: Vector) {
 
   if @needles.has(pointer) { sew_to(pointer, point) }
   if edit @grips.get(pointer) is some(grip) {
-    grip.end = point
+    grip.move_to(point)
     if grip.start.distance_to(point) > 30.0 { @untried.retain(handle => handle != grip.handle) }
   }
+}
+
+pub fn note_resize() {
+  claim identical(@now, old @now)
+
+  for _, edit grip in @grips { grip.is_adrift = true }
 }
 
 pub fn let_go(pointer: Int) {

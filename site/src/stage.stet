@@ -26,6 +26,7 @@ var is_touched = false
 fn keep_scenery_painted(canvas: HTMLCanvasElement) {
   ResizeObserver(_ => {
     @camera = Camera { width: F64(canvas.client_width), height: F64(canvas.client_height) }
+    performance.note_resize()
     if picture.fresh_pen(canvas, @camera) is some(pen) { theater.draw_theater(pen, @camera) }
   }).observe(canvas)
 }

@@ -45,7 +45,15 @@ pub fn handle_at(figure: Figure, point: Vector) -> Handle? {
 }
 
 // A pointer that took hold at `start`, when he was in the pose `from`, and is now at `end`.
-pub data Grip { handle: Handle, from: Pose, start: Vector, end: Vector }
+// It's adrift if the stage has changed size under it since it last moved.
+pub data Grip { handle: Handle, from: Pose, start: Vector, end: Vector, is_adrift: Bool = false }
+
+// A pointer that's adrift turns up somewhere else without having pulled, so its start goes with it.
+pub fn Grip.move_to(edit self, point: Vector) {
+  if @is_adrift { @start += point - @end }
+  @end = point
+  @is_adrift = false
+}
 
 // Each handle moves one part of the pose, so that several fingers can pull at once.
 pub fn Grip.pull(self, pose: Pose) -> Pose {
