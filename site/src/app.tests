@@ -1,11 +1,11 @@
 import test_tabs { BoundingBox, BrowserTab, becomes_true, css, wait }
 import ./helpers {
-  book, cab_book, canvas, color_at, open_on_touch_screen, open_show, point_at, replay_button,
-  seam_reports, sliders, strike,
+  book, cab_book, canvas, color_at, face, hat_black, hat_when_standing, is_replaying, low_in_front,
+  open_on_touch_screen, open_show, play_routine, point_at, replay_button, seam_reports, sliders,
+  strike,
 }
 import ./rules/pose { Pose }
 import ./rules/thread { Thread }
-import ./shape/vector { xy }
 
 with test_tabs
 
@@ -17,11 +17,11 @@ test "on a phone, upright or on its side, everything fits and he can still be pu
   wait(500ms)
   expect not tab.overflows_horizontally(css("html"))
   expect tab.bounding_boxes(css("input[type=range]")).all(box => box.width > 60.0)
-  expect color_at(tab, xy(0.0, -640.0)) == "#2b2230"
+  expect color_at(tab, hat_when_standing) == hat_black
 
-  point_at(tab, xy(10.0, -520.0))
+  point_at(tab, face)
   tab.pointer_down()
-  point_at(tab, xy(330.0, -100.0))
+  point_at(tab, low_in_front)
   expect sliders(tab) == ["100", "0", "0"]
   tab.pointer_up()
 
@@ -35,7 +35,7 @@ test "he's still on the stage when a laptop's window is zoomed to 400%" {
   tab.resize(320, 256, pixel_ratio: 4.0)
   wait(500ms)
   expect tab.bounding_box(canvas).width > 100.0
-  expect color_at(tab, xy(0.0, -640.0)) == "#2b2230"
+  expect color_at(tab, hat_when_standing) == hat_black
 }
 
 // The sizes lie on each side of those at which the layout changes.
@@ -152,7 +152,7 @@ test "in every window, Mend, Undo and New suit stay put as one of them closes a 
     before = tab.bounding_boxes(repairs)
     tab.press("enter")
     wait(200ms)
-    expect tab.count(css(".replay")) == 0
+    expect not is_replaying(tab)
     expect (width, height, tab.bounding_boxes(repairs)) == (width, height, before)
   }
 }
@@ -160,8 +160,7 @@ test "in every window, Mend, Undo and New suit stay put as one of them closes a 
 test "a replay that's opened from the book has its stage, caption and controls in view together" {
   set_time_limit(3m)
   tab = open_show()
-  tab.click("Hail a cab")
-  wait(7s)
+  play_routine(tab, "Hail a cab")
   for (width, height) in [(390, 800), (320, 480), (844, 390), (560, 256), (833, 560), (1280, 800)] {
     tab.resize(width, height)
     button = replay_button(tab, "Sleeve")

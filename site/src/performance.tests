@@ -1,20 +1,12 @@
 import random
-import test_tabs { BrowserTab, css, wait }
+import test_tabs { wait }
 import ./helpers {
-  as_delivered, book, canvas, open_on_touch_screen, open_show, pixel_of, point_at, replay_button,
-  seam_reports, sliders, strike,
+  as_delivered, bars_colored, begin_stroke, book, canvas, click_all, dares_won, duchess_book,
+  elastic_green, face, is_replaying, low_in_front, open_on_touch_screen, open_show, pixel_of,
+  play_routine, point_at, replay_button, replay_caption, seam_reports, sliders, stitch, strike,
 }
-import ./rules/pattern { Spot }
-import ./shape/figure { Figure }
-import ./shape/vector { xy }
 
 with test_tabs
-
-fn click_all(tab: BrowserTab, controls: [Str]) {
-  for control in controls { tab.click(control) }
-}
-
-fn is_replaying(tab: BrowserTab) -> Bool { tab.count(css(".replay")) == 1 }
 
 test "Undo gives back the thread that was there, whichever is chosen now" {
   tab = open_show()
@@ -43,19 +35,18 @@ test "a routine carries on through Undo, and goes as it would in a new suit" {
   wait(600ms)
   tab.click("Undo")
   wait(9s)
-  expect book(tab) == ["Back 12 stitches raced in 0.4 s", "Seat 12 stitches ticked along in 3.3 s"]
+  expect book(tab) == duchess_book
 }
 
 test "Undo closes a replay, takes back an alteration, and leaves the book and the replay alone" {
   set_time_limit(2m)
   tab = open_show()
-  tab.click("Hail a cab")
-  wait(7s)
+  play_routine(tab, "Hail a cab")
   lines = book(tab)
   click_all(tab, ["Tight", "Mend 15 with tight", "Elastic"])
   expect lines.size == 2 and tab.is_disabled("Undo")
   click_all(tab, [replay_button(tab, "Sleeve"), "Next snap"])
-  at_first_snap = (seam_reports(tab), tab.texts(css(".replay p")))
+  at_first_snap = (seam_reports(tab), replay_caption(tab))
   tab.click("Alter and mend")
   expect seam_reports(tab)[1] == "10 of 10 holding, mixed"
 
@@ -64,7 +55,7 @@ test "Undo closes a replay, takes back an alteration, and leaves the book and th
   tab.click("Undo")
   expect not is_replaying(tab) and seam_reports(tab) == as_delivered and book(tab) == lines
   click_all(tab, [replay_button(tab, "Sleeve"), "Next snap"])
-  expect (seam_reports(tab), tab.texts(css(".replay p"))) == at_first_snap
+  expect (seam_reports(tab), replay_caption(tab)) == at_first_snap
 }
 
 test "Undo goes back twenty sewings, and none after New suit or a reload" {
@@ -115,18 +106,6 @@ test "Undo works from the keyboard, which goes on to New suit once it's disabled
   expect tab.is_focused("New suit")
 }
 
-// Where a stitch or button is while he's at ease. The top one is number 1.
-fn stitch(place: Place, number: Int) -> Vector {
-  Figure(at_ease).position_of(Spot { place, at: number - 1 })
-}
-
-// Presses the needle at the top of a seam, draws it down over so many stitches, and keeps it there.
-fn begin_stroke(tab: BrowserTab, place: Place, count: Int) {
-  point_at(tab, stitch(place, 1))
-  tab.pointer_down()
-  for number in 2..=count { point_at(tab, stitch(place, number)) }
-}
-
 test "a stroke of the needle is one sewing, from press to lift" {
   tab = open_show()
   tab.click("Sew")
@@ -158,9 +137,8 @@ test "undoing a resewn sleeve keeps the four alterations that win A Stitch in Ti
   expect seam_reports(tab)[1] == "10 of 10 holding, elastic"
   tab.click("Undo")
   expect seam_reports(tab)[1] == "10 of 10 holding, mixed"
-  tab.click("Hail a cab")
-  wait(7s)
-  expect tab.texts(css(".won strong")) == ["A Stitch in Time"] and book(tab) == []
+  play_routine(tab, "Hail a cab")
+  expect dares_won(tab) == ["A Stitch in Time"] and book(tab) == []
 }
 
 test "Undo ends a stroke that's under way, and takes it back before a Resew in the middle of it" {
@@ -227,19 +205,11 @@ test "fingers that sew at once make a stroke each, and the last one pressed is u
 test "a pull goes on through Undo" {
   tab = open_show()
   tab.click("Resew back")
-  point_at(tab, xy(10.0, -520.0))
+  point_at(tab, face)
   tab.pointer_down()
   tab.press_in("Undo", "enter")
-  point_at(tab, xy(330.0, -100.0))
+  point_at(tab, low_in_front)
   expect sliders(tab) == ["100", "0", "0"] and seam_reports(tab)[0] == as_delivered[0]
-}
-
-// Which of the trouser leg's stitches are elastic, from the top.
-fn elastic_in_leg(tab: BrowserTab) -> List<Bool> {
-  List.filled_by(10, at => {
-    bar = css(".seams li:nth-child(5) .gauge > span:nth-child({at + 1})")
-    (tab.attribute(bar, "style") else "").contains("#62e388")
-  })
 }
 
 test "a Resew over a stroke that's under way is undone first, and then the stroke" {
@@ -251,7 +221,7 @@ test "a Resew over a stroke that's under way is undone first, and then the strok
   tab.pointer_up()
   tab.click("Undo")
   expect seam_reports(tab)[4] == "10 of 10 holding, mixed"
-  expect elastic_in_leg(tab) == List.filled_by(10, at => at < 5)
+  expect bars_colored(tab, :leg, elastic_green) == [1, 2, 3, 4, 5]
   tab.click("Undo")
   expect seam_reports(tab) == as_delivered and tab.is_disabled("Undo")
 }

@@ -2,7 +2,8 @@ import math { pi }
 import random
 import test_tabs { BrowserTab, css, role, wait }
 import ./helpers {
-  as_delivered, book, cab_book, canvas, color_at, open_on_touch_screen, open_show, pixel_of,
+  as_delivered, bars_colored, book, cab_book, canvas, color_at, elastic_green, face, hat_black,
+  hat_when_standing, is_replaying, low_in_front, open_on_touch_screen, open_show, pixel_of,
   point_at, seam_reports, sliders, strike,
 }
 import ./rules/pose { Pose }
@@ -11,9 +12,6 @@ import ./shape/vector { Vector, heading, xy }
 import ./show/grip { Handle }
 
 with test_tabs
-
-const hat_black = "#2b2230"
-const hat_when_standing = xy(0.0, -640.0)
 
 test "the slider bends him, and At ease stands him up again" {
   tab = open_show()
@@ -26,7 +24,6 @@ test "the slider bends him, and At ease stands him up again" {
   expect tab.value("Bow") == "0" and color_at(tab, hat_when_standing) == hat_black
 }
 
-const face = xy(10.0, -520.0)
 const glove = xy(10.0, -265.0)
 
 test "pulling his head bows him, and he springs back to the sliders' pose when it's let go" {
@@ -34,7 +31,7 @@ test "pulling his head bows him, and he springs back to the sliders' pose when i
   tab.type("Stretch", "20")
   point_at(tab, face)
   tab.pointer_down()
-  point_at(tab, xy(330.0, -100.0))
+  point_at(tab, low_in_front)
   wait(1s)
   expect sliders(tab) == ["100", "0", "20"] and color_at(tab, hat_when_standing) == ""
   tab.pointer_up()
@@ -103,7 +100,7 @@ test "a pull ends when a menu opens over it, or the player takes up the needle" 
   tab = open_show()
   point_at(tab, face)
   tab.pointer_down()
-  point_at(tab, xy(330.0, -100.0))
+  point_at(tab, low_in_front)
   expect tab.value("Bow") == "100"
   if each(true, false) {
     tab.fire_event(canvas, "contextmenu")
@@ -121,7 +118,7 @@ test "a pull ends each time that the window loses the focus" {
   for _ in 0..2 {
     point_at(tab, face)
     tab.pointer_down()
-    point_at(tab, xy(330.0, -100.0))
+    point_at(tab, low_in_front)
     expect tab.value("Bow") == "100"
     tab.hide()
     tab.show()
@@ -137,7 +134,7 @@ test "dragging the scenery does nothing, even across him" {
   point_at(tab, xy(-250.0, -520.0))
   tab.pointer_down()
   point_at(tab, face)
-  point_at(tab, xy(330.0, -100.0))
+  point_at(tab, low_in_front)
   expect sliders(tab) == ["0", "0", "0"]
 }
 
@@ -163,16 +160,12 @@ test "two fingers pull at once, a third can't take a handle that's held, and a c
 // A phone reports a long press as it would a right click, while the finger is still down.
 test "a finger that rests on his head before it moves still pulls him" {
   tab = open_show()
-  (start, end) = (pixel_of(tab, face), pixel_of(tab, xy(330.0, -100.0)))
+  (start, end) = (pixel_of(tab, face), pixel_of(tab, low_in_front))
   tab.finger_down(canvas, start.x, start.y)
   tab.fire_event(canvas, "contextmenu")
   tab.finger_move(canvas, end.x, end.y)
   expect tab.value("Bow") == "100"
 }
-
-// The gauge's bar for a stitch that's halfway down his leg.
-const leg_bar = css(".seams li:nth-child(5) .gauge > span:nth-child(6)")
-const elastic_green = "#62e388"
 
 test "a call for a menu ends a mouse's pull or stroke, and never a finger's, whichever came first" {
   set_time_limit(2m)
@@ -193,7 +186,8 @@ test "a call for a menu ends a mouse's pull or stroke, and never a finger's, whi
     tab.fire_event(canvas, "contextmenu")
     if is_finger { tab.finger_move(canvas, end.x, end.y) } else { point_at(tab, to) }
     has_gone_on = if is_sewing {
-      (tab.attribute(leg_bar, "style") else "").contains(elastic_green)
+      // The sixth stitch is halfway down his leg.
+      bars_colored(tab, :leg, elastic_green).has(6)
     } else {
       tab.value("Squat") != "0"
     }
@@ -307,7 +301,7 @@ test "a swipe up from a slider neither stops a routine nor closes a replay" {
   tab.tap("Replay")
   scroll_to_top(tab)
   touch(tab, slider("Bow"), 0.9, [up])
-  expect tab.is_visible(css(".replay")) and sliders(tab) == ["0", "0", "0"]
+  expect is_replaying(tab) and sliders(tab) == ["0", "0", "0"]
 }
 
 const gentle_pose = Pose { bow: 0.2, squat: 0.2, reach: 0.2 }
@@ -322,7 +316,7 @@ fn open_replay_on_phone() -> BrowserTab {
 }
 
 fn is_undisturbed(tab: BrowserTab) -> Bool {
-  tab.count(css(".replay")) == 1 and sliders(tab) == ["20", "20", "20"]
+  is_replaying(tab) and sliders(tab) == ["20", "20", "20"]
 }
 
 test "a swipe that scrolls the page does nothing else, wherever it starts and however it goes" {

@@ -1,7 +1,8 @@
 import test_tabs { BrowserTab, css, wait }
 import ./helpers {
-  as_delivered, book, canvas, color_at, open_show, point_at, replay_button, seam_reports, sliders,
-  strike,
+  as_delivered, bars_colored, book, click_all, color_at, dares_won, duchess_book, face, gauge_bar,
+  hat_when_standing, holding, is_replaying, loose_blue, open_show, play_routine, point_at,
+  replay_button, replay_caption, seam_reports, sliders, stitch, strike,
 }
 import ./rules/pattern { Spot }
 import ./rules/pose { Pose }
@@ -10,58 +11,29 @@ import ./shape/vector { xy }
 
 with test_tabs
 
-const duchess_book: List<Text> = [
-  "Back 12 stitches raced in 0.4 s",
-  "Seat 12 stitches ticked along in 3.3 s",
-]
-
-const hat_when_standing = xy(0.0, -640.0)
-
-fn after(routine: Str) -> BrowserTab {
-  tab = open_show()
-  tab.click(routine)
-  wait(9s)
-  tab
-}
-
-// Whether the stage says so.
-fn is_replaying(tab: BrowserTab) -> Bool { tab.texts(css(".stage .replay-sign")) == ["Replay"] }
-
-// How many stitches the gauges say are holding, in the back and the seat.
-fn holding(tab: BrowserTab) -> (Text, Text) {
-  reports = seam_reports(tab)
-  (Text(reports[0].cut(' ').0), Text(reports[3].cut(' ').0))
-}
-
-fn caption(tab: BrowserTab) -> Text { tab.texts(css(".replay p")).join("") }
-
-fn dares_won(tab: BrowserTab) -> List<Text> {
-  tab.click(css("[role=tab]", showing: "Dares"))
-  tab.texts(css(".won strong"))
-}
-
 test "the stage's button replays the top run slowly, which waits at its end" {
   set_time_limit(2m)
   tab = open_show()
   expect tab.is_disabled("Replay")
-  tab.click("Greet the Duchess")
-  wait(9s)
+  play_routine(tab, "Greet the Duchess")
   expect not is_replaying(tab) and color_at(tab, hat_when_standing) != ""
   tab.click("Replay")
-  expect is_replaying(tab) and holding(tab) == ("12", "1") and caption(tab) == ""
+  expect is_replaying(tab) and holding(tab, [:back, :seat]) == [12, 1] and replay_caption(tab) == ""
   expect tab.is_disabled("Alter and mend")
   wait(6600ms)
   expect tab.is_visible("Pause") and color_at(tab, hat_when_standing) == ""
   wait(1s)
-  expect tab.is_visible("Play") and holding(tab) == ("0", "0") and tab.is_disabled("Next snap")
-  expect caption(tab) == "Snap 12 of 12: Back, stitch 1, 9292 g against a limit of 1830 g"
+  expect tab.is_visible("Play")
+    and holding(tab, [:back, :seat]) == [0, 0]
+    and tab.is_disabled("Next snap")
+  expect replay_caption(tab) == "Snap 12 of 12: Back, stitch 1, 9292 g against a limit of 1830 g"
   wait(3s)
   expect is_replaying(tab) and color_at(tab, hat_when_standing) == ""
 
   tab.click("Play")
   tab.click("Pause")
   wait(4s)
-  expect holding(tab) == ("12", "1")
+  expect holding(tab, [:back, :seat]) == [12, 1]
 }
 
 // Presses Next snap for as long as it can be, and lists the captions.
@@ -69,7 +41,7 @@ fn step_through(tab: BrowserTab) -> List<Text> {
   var captions = List<Text>()
   while tab.is_enabled("Next snap") {
     tab.click("Next snap")
-    captions.push(caption(tab))
+    captions.push(replay_caption(tab))
   }
 
   captions
@@ -81,12 +53,13 @@ fn stitch_in(caption: Str) -> Int {
 
 test "the seat's run is stepped through from the book, and then plays on into the back's" {
   set_time_limit(2m)
-  tab = after("Greet the Duchess")
+  tab = open_show()
+  play_routine(tab, "Greet the Duchess")
   tab.click(replay_button(tab, "Seat"))
   tab.click("Next snap")
   wait(2s)
-  expect caption(tab) == "Snap 1 of 12: Seat, stitch 6, 573 g against a limit of 502 g"
-  expect holding(tab) == ("12", "11") and tab.is_disabled("Previous snap")
+  expect replay_caption(tab) == "Snap 1 of 12: Seat, stitch 6, 573 g against a limit of 502 g"
+  expect holding(tab, [:back, :seat]) == [12, 11] and tab.is_disabled("Previous snap")
 
   captions = step_through(tab)
   expect captions.map(stitch_in) == [5, 7, 8, 4, 3, 9, 2, 1, 10, 11, 12]
@@ -94,16 +67,17 @@ test "the seat's run is stepped through from the book, and then plays on into th
   expect captions[10] == "Snap 12 of 12: Seat, stitch 12, 828 g against a limit of 604 g"
   tab.click("Play")
   wait(1s)
-  expect holding(tab) == ("8", "0") and caption(tab) == captions[10]
+  expect holding(tab, [:back, :seat]) == [8, 0] and replay_caption(tab) == captions[10]
   for earlier in [10, 9] {
     tab.click("Previous snap")
-    expect caption(tab) == captions[earlier]
+    expect replay_caption(tab) == captions[earlier]
   }
 }
 
 test "later sewing makes no difference to a replay, and the replay none to the suit" {
   set_time_limit(2m)
-  tab = after("Greet the Duchess")
+  tab = open_show()
+  play_routine(tab, "Greet the Duchess")
   tab.click("Resew back")
   tab.click("Resew seat")
   tab.click(replay_button(tab, "Back"))
@@ -133,7 +107,7 @@ test "the run's latest snap is marked on him and in the gauge, from its first sn
     tab.click("Next snap")
     wait(200ms)
     expect tab.count(css(".marked")) == 1
-    expect tab.count(css(".seams li:nth-child(4) .gauge > .marked:nth-child({at + 1})")) == 1
+    expect tab.count(gauge_bar(:seat, at + 1, part: ".marked")) == 1
     center = Figure(Pose { bow: 0.65 }).position_of(Spot { place: :seat, at })
     expect [-19.0, 19.0].all(y => color_at(tab, center + xy(0.0, y)) == "#ff5cf0")
   }
@@ -158,21 +132,22 @@ test "a routine waits for a replay, and the book ends up as if there had been no
 
 test "a press on the stage only closes a replay, and Mend and New suit act on the real suit" {
   set_time_limit(2m)
-  tab = after("Greet the Duchess")
+  tab = open_show()
+  play_routine(tab, "Greet the Duchess")
   tab.click("Replay")
   tab.click("Sew")
   wait(400ms)
   expect is_replaying(tab)
-  point_at(tab, Figure(Pose {}).position_of(Spot { place: :back, at: 5 }))
+  point_at(tab, stitch(:back, 6))
   tab.pointer_down()
   wait(400ms)
-  point_at(tab, Figure(Pose {}).position_of(Spot { place: :back, at: 8 }))
+  point_at(tab, stitch(:back, 9))
   tab.pointer_up()
-  expect not is_replaying(tab) and holding(tab) == ("0", "0")
+  expect not is_replaying(tab) and holding(tab, [:back, :seat]) == [0, 0]
 
   tab.click("Replay")
   tab.click("Mend 24 with elastic")
-  expect not is_replaying(tab) and holding(tab) == ("12", "12")
+  expect not is_replaying(tab) and holding(tab, [:back, :seat]) == [12, 12]
 
   tab.click("Replay")
   tab.click("New suit")
@@ -181,9 +156,10 @@ test "a press on the stage only closes a replay, and Mend and New suit act on th
 
 test "a control that poses or sews ends a replay and then acts, and the others leave it open" {
   set_time_limit(2m)
-  tab = after("Greet the Duchess")
+  tab = open_show()
+  play_routine(tab, "Greet the Duchess")
   tab.click("Replay")
-  for control in ["Loose", "Sew", "Pull", "Mute", "Incident book"] { tab.click(control) }
+  click_all(tab, ["Loose", "Sew", "Pull", "Mute", "Incident book"])
   expect is_replaying(tab)
 
   tab.type("Squat", "10")
@@ -193,7 +169,7 @@ test "a control that poses or sews ends a replay and then acts, and the others l
   expect not is_replaying(tab) and sliders(tab) == ["0", "0", "0"]
   tab.click("Replay")
   tab.click("Resew seat")
-  expect not is_replaying(tab) and holding(tab) == ("0", "12")
+  expect not is_replaying(tab) and holding(tab, [:back, :seat]) == [0, 12]
   tab.click("Replay")
   tab.click("Hail a cab")
   expect not is_replaying(tab) and tab.attribute("Hail a cab", "aria-pressed") == "true"
@@ -205,18 +181,19 @@ test "opening a replay lets go of a pull, or of the needle" {
   strike(tab, Pose { reach: 1.0 }, 2s)
   strike(tab, Pose {}, 2s)
   tab.click(each("Pull", "Sew"))
-  point_at(tab, xy(10.0, -520.0))
+  point_at(tab, face)
   tab.pointer_down()
   tab.press_in("Replay", "enter")
   tab.press("escape")
   wait(400ms)
-  point_at(tab, Figure(Pose {}).position_of(Spot { place: :seat, at: 5 }))
+  point_at(tab, stitch(:seat, 6))
   expect sliders(tab) == ["0", "0", "0"] and seam_reports(tab)[3] == as_delivered[3]
 }
 
 test "the focus goes to the replay's controls, and back to the button that opened it" {
   set_time_limit(2m)
-  tab = after("Greet the Duchess")
+  tab = open_show()
+  play_routine(tab, "Greet the Duchess")
   for button in ["Replay", replay_button(tab, "Seat")] {
     tab.press_in(button, "enter")
     expect tab.is_focused("Pause")
@@ -231,14 +208,13 @@ test "the focus goes to the replay's controls, and back to the button that opene
 // Hails a cab, replays the first run that it causes, and alters the stitch that started that.
 fn alter_after_a_cab(tab: BrowserTab) -> Text {
   earlier_runs = book(tab).size
-  tab.click("Hail a cab")
-  wait(7s)
+  play_routine(tab, "Hail a cab")
   button = css(".incidents li:nth-last-child({earlier_runs + 1}) button")
   tab.press_in(button, "enter")
 
   // From Pause, the next that's enabled is Next snap, and then Alter and mend.
   for key in ["tab", "enter"] { tab.press(key) }
-  culprit = caption(tab)
+  culprit = replay_caption(tab)
   for key in ["tab", "enter"] { tab.press(key) }
   expect not is_replaying(tab) and tab.is_disabled("Nothing to mend") and tab.is_focused(button)
   culprit.cut(':').1 else panic("there was no caption")
@@ -255,9 +231,7 @@ test "four alterations, made from the keyboard, win A Stitch in Time" {
 
   // Resewing the leg spoils a cab, though it's put back. The one after is left alone.
   runs = book(tab)
-  for control in ["Hail a cab", "Resew trouser leg", "Tight", "Resew trouser leg"] {
-    tab.click(control)
-  }
+  click_all(tab, ["Hail a cab", "Resew trouser leg", "Tight", "Resew trouser leg"])
 
   wait(7s)
   tab.click("Hail a cab")
@@ -270,27 +244,26 @@ test "four alterations, made from the keyboard, win A Stitch in Time" {
 
 test "an alteration is in the thread that's chosen during the replay, even if it's been mended" {
   set_time_limit(2m)
-  tab = after("Hail a cab")
+  tab = open_show()
+  play_routine(tab, "Hail a cab")
   tab.click("Tight")
   tab.click("Mend 15 with tight")
-  for control in ["Replay", "Next snap", "Next snap", "Loose", "Alter and mend"] {
-    tab.click(control)
-  }
+  click_all(tab, ["Replay", "Next snap", "Next snap", "Loose", "Alter and mend"])
 
-  bars = List.filled_by(5, at => css(".seams li:nth-child(3) .gauge > span:nth-child({at + 1})"))
-  expect bars.map(bar => (tab.attribute(bar, "style") else "").contains("#5cc8ff"))
-    == [false, false, false, true, false]
+  expect bars_colored(tab, :waistcoat, loose_blue) == [4]
 }
 
 test "the keyboard keeps its place when stepping disables the button that it's on" {
   set_time_limit(2m)
-  tab = after("Hail a cab")
+  tab = open_show()
+  play_routine(tab, "Hail a cab")
   tab.press_in("Replay", "enter")
   tab.press("tab")
   for _ in 0..7 { tab.press("space") }
   wait(400ms)
-  expect caption(tab).starts_with("Snap 5 of 5: Waistcoat, button 5, ") and tab.is_visible("Play")
+  expect replay_caption(tab).starts_with("Snap 5 of 5: Waistcoat, button 5, ")
+    and tab.is_visible("Play")
   tab.press("shift+tab")
   tab.press("enter")
-  expect caption(tab).starts_with("Snap 4 of 5: Waistcoat, button 1, ")
+  expect replay_caption(tab).starts_with("Snap 4 of 5: Waistcoat, button 1, ")
 }

@@ -1,5 +1,5 @@
 import test_tabs { BrowserTab, becomes_true, wait }
-import ./helpers { open_show, strike }
+import ./helpers { click_all, open_show, strike }
 import ./rules/pose { Pose }
 
 type Ear { heard: List<Cue> = [], is_ringing: Bool = false }
@@ -78,9 +78,9 @@ test "a replay's snaps sound as they pass, unless it's muted" {
   expect Speaker.heard == List.filled_by(10, i => Cue.snap(:tight, i + 1))
 
   Speaker.heard = []
-  for control in ["Mute", "Play", "Next snap", "Play"] { tab.click(control) }
+  click_all(tab, ["Mute", "Play", "Next snap", "Play"])
   wait(8s)
-  for control in ["Unmute", "Close"] { tab.click(control) }
+  click_all(tab, ["Unmute", "Close"])
   wait(1s)
   expect Speaker.heard == []
 }

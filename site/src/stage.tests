@@ -1,6 +1,6 @@
 import test_tabs { BrowserTab, wait }
-import ./helpers { color_at, open_show, strike }
-import ./rules/pattern { Place, Spot }
+import ./helpers { color_at, open_show, stitch, strike }
+import ./rules/pattern { Place }
 import ./rules/pose { Pose }
 import ./shape/figure { Figure }
 import ./shape/vector { xy }
@@ -73,7 +73,7 @@ fn litter(tab: BrowserTab) -> Int {
 
 test "popped buttons leave the waistcoat and lie on the floor, until they're sewn back on" {
   set_time_limit(2m)
-  button = Figure(Pose {}).position_of(Spot { place: :waistcoat, at: 2 })
+  button = stitch(:waistcoat, 3)
   tab = open_show()
   strike(tab, Pose { bow: -1.0 }, 2s)
   strike(tab, Pose {}, 5s)

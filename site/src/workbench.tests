@@ -1,21 +1,18 @@
 import test_tabs { BrowserTab, becomes_true, css, wait }
 import ./helpers {
-  as_delivered, canvas, color_at, open_show, point_at, seam_reports, sliders, strike,
+  as_delivered, begin_stroke, canvas, click_all, color_at, gauge_bar, open_show, point_at,
+  seam_reports, sliders, stitch, strike,
 }
-import ./rules/pattern { Spot }
 import ./rules/pose { Pose }
-import ./shape/figure { Figure }
 import ./shape/vector { xy }
 
 with test_tabs
 
-const seat_bars = ".seams li:nth-child(4) .gauge > span"
-
 // The seat's gauge, with "x" for a broken stitch, "!" for a full bar and "|" for any other.
 fn seat_marks(tab: BrowserTab) -> Text {
   var marks = ""
-  for at in 1..=12 {
-    classes = tab.attribute(css("{seat_bars}:nth-child({at})"), "class") else ""
+  for number in 1..=12 {
+    classes = tab.attribute(gauge_bar(:seat, number), "class") else ""
     marks.add(
       if classes.contains("broken") { "x" } else if classes.contains("full") { "!" } else { "|" }
     )
@@ -44,15 +41,13 @@ test "a rip outlasts a long wait, and every control that isn't for sewing" {
   strike(tab, Pose { bow: 0.65 }, 4s)
   strike(tab, Pose {}, 2s)
   ripped = seam_reports(tab)
-  for control in [
+  click_all(tab, [
     "Loose", "Tight", "Elastic", "Sew", "Pull", "Mute", "Incident book", "Greet the Duchess",
     "Pick up a sixpence", "Hail a cab", "Morning exercises", "At ease",
-  ] {
-    tab.click(control)
-  }
+  ])
 
   // A hand goes over the rip, and then so does a needle that isn't pressed.
-  rip = Figure(Pose {}).position_of(Spot { place: :seat, at: 5 })
+  rip = stitch(:seat, 6)
   point_at(tab, rip)
   tab.pointer_down()
   point_at(tab, rip - xy(0.0, 10.0))
@@ -89,8 +84,7 @@ test "a seam that's resewn while he's still bent over goes again" {
 // So it carries 876 grams, and its limit is 100% of 1,760.
 test "a gauge shows each load as a share of its limit" {
   tab = open_show()
-  style =
-    tab.attribute(css(".seams li:nth-child(3) .gauge > span:nth-child(3) > span"), "style") else ""
+  style = tab.attribute(gauge_bar(:waistcoat, 3, part: " > span"), "style") else ""
   expect style.contains("height: 49%")
 }
 
@@ -105,8 +99,7 @@ test "a new suit is as it was delivered, and he's at ease in it" {
 }
 
 test "the needle sews the stitches that it's dragged over, and doesn't pull him" {
-  figure = Figure(Pose {})
-  stitches = List.filled_by(10, at => figure.position_of(Spot { place: :leg, at }))
+  stitches = List.filled_by(10, at => stitch(:leg, at + 1))
   tab = open_show()
   tab.click("Sew")
   tab.click("Loose")
@@ -126,18 +119,8 @@ test "the needle sews the stitches that it's dragged over, and doesn't pull him"
     == "ttlllltttt"
 }
 
-// Draws the needle down a seam at a hand's pace, while he stands at ease, and lifts it.
-fn sew_along(tab: BrowserTab, place: Place) {
-  figure = Figure(Pose {})
-  point_at(tab, figure.position_of(Spot { place, at: 0 }))
-  tab.pointer_down()
-  for spot in place.spots() {
-    point_at(tab, figure.position_of(spot))
-    wait(200ms)
-  }
-
-  tab.pointer_up()
-}
+// About how long a hand takes over each stitch.
+const hands_pace = 200ms
 
 test "the needle mends a back that has ripped from end to end" {
   set_time_limit(2m)
@@ -147,7 +130,8 @@ test "the needle mends a back that has ripped from end to end" {
   expect seam_reports(tab)[0] == "0 of 12 holding, tight"
   tab.click("Tight")
   tab.click("Sew")
-  sew_along(tab, :back)
+  begin_stroke(tab, :back, 12, pause: hands_pace)
+  tab.pointer_up()
   wait(2s)
   expect seam_reports(tab)[0] == "12 of 12 holding, tight"
 }
@@ -163,7 +147,8 @@ test "at ease, one stroke mends any seam of a suit in rags, in any thread" {
   tab.click(thread.label)
   tab.click("Sew")
   for place in Place.all {
-    sew_along(tab, place)
+    begin_stroke(tab, place, place.count, pause: hands_pace)
+    tab.pointer_up()
     wait(600ms)
   }
 
@@ -190,31 +175,30 @@ test "a routine waits for the needle, and then does all of its damage" {
 test "the needle sews at a click, but not at a right click" {
   tab = open_show()
   tab.click("Sew")
-  point_at(tab, Figure(Pose {}).position_of(Spot { place: :leg, at: 4 }))
+  point_at(tab, stitch(:leg, 5))
   tab.right_click(canvas)
   expect seam_reports(tab) == as_delivered
-  point_at(tab, Figure(Pose {}).position_of(Spot { place: :leg, at: 4 }))
+  point_at(tab, stitch(:leg, 5))
   tab.pointer_down()
   tab.pointer_up()
   expect seam_reports(tab)[4] == "10 of 10 holding, mixed"
 }
 
 test "the needle stops sewing when the window loses the focus" {
-  figure = Figure(Pose {})
   tab = open_show()
   tab.click("Sew")
-  point_at(tab, figure.position_of(Spot { place: :leg, at: 4 }))
+  point_at(tab, stitch(:leg, 5))
   tab.pointer_down()
   tab.hide()
   tab.show()
-  point_at(tab, figure.position_of(Spot { place: :back, at: 4 }))
+  point_at(tab, stitch(:back, 5))
   expect seam_reports(tab) == as_delivered[..4] + ["10 of 10 holding, mixed"]
 }
 
 test "while a rip ticks along, the bars at its two ends are full" {
   tab = open_show()
   strike(tab, Pose { bow: 0.7 }, 0s)
-  expect becomes_true(3s, () => tab.count(css("{seat_bars}.broken")) == 1)
+  expect becomes_true(3s, () => seat_marks(tab).has('x'))
   expect seat_marks(tab) == "||||!x!|||||"
 }
 
