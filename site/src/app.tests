@@ -2,9 +2,9 @@ import test_tabs { BoundingBox, BrowserTab, becomes_true, css, wait }
 import ./helpers {
   book, cab_book, canvas, color_at, face, hat_black, hat_when_standing, is_replaying, low_in_front,
   open_on_touch_screen, open_show, play_routine, point_at, replay_button, seam_reports, sliders,
-  strike,
+  strike, tear_to_rags,
 }
-import ./rules/pose { Pose }
+import ./rules/pose { Pose, utmost }
 import ./rules/thread { Thread }
 
 with test_tabs
@@ -118,10 +118,7 @@ test "in every window, the workbench's buttons keep their place and size, whatev
   for broken in [5, 49, 0] {
     match broken {
       5 => strike(tab, Pose { bow: 0.65 }, 4s)
-      49 => {
-        strike(tab, Pose { bow: 1.0, squat: 1.0, reach: 1.0 }, 4s)
-        strike(tab, Pose { bow: -1.0, reach: 1.0 }, 3s)
-      }
+      49 => tear_to_rags(tab)
       else => tab.click("Mend 49 with elastic")
     }
 
@@ -187,7 +184,7 @@ test "the notices of three dares keep to the stage, clear of the ledger and the 
   set_time_limit(3m)
   tab = open_show()
   strike(tab, Pose { bow: -1.0 }, 1400ms)
-  strike(tab, Pose { bow: 1.0, squat: 1.0, reach: 1.0 }, 0s)
+  strike(tab, utmost, 0s)
   expect becomes_true(4s, () => tab.count(css(".toast")) == 3)
   tab.click("Replay")
   for (width, height) in [(1280, 800), (833, 513), (390, 800), (320, 256), (844, 390), (560, 256)] {

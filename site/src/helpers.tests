@@ -1,7 +1,7 @@
 // What the page tests share.
 import test_tabs { BrowserTab, css, open_blank_tab, open_tab, wait }
 import ./rules/pattern { Place, Spot }
-import ./rules/pose { Pose }
+import ./rules/pose { Pose, back_and_reaching, utmost }
 import ./shape/camera { Camera }
 import ./shape/figure { Figure }
 import ./shape/vector { Vector, xy }
@@ -76,6 +76,11 @@ pub fn strike(tab: BrowserTab, pose: Pose, time: Duration) {
   }
 
   wait(time)
+}
+
+pub fn tear_to_rags(tab: BrowserTab) {
+  strike(tab, utmost, 4s)
+  strike(tab, back_and_reaching, 3s)
 }
 
 // Starts a routine, and waits for as long as the longest takes.

@@ -37,7 +37,7 @@ test "the stage's button replays the top run slowly, which waits at its end" {
 }
 
 // Presses Next snap for as long as it can be, and lists the captions.
-fn step_through(tab: BrowserTab) -> List<Text> {
+fn captions_of_later_snaps(tab: BrowserTab) -> List<Text> {
   var captions = List<Text>()
   while tab.is_enabled("Next snap") {
     tab.click("Next snap")
@@ -61,7 +61,7 @@ test "the seat's run is stepped through from the book, and then plays on into th
   expect replay_caption(tab) == "Snap 1 of 12: Seat, stitch 6, 573 g against a limit of 502 g"
   expect holding(tab, [:back, :seat]) == [12, 11] and tab.is_disabled("Previous snap")
 
-  captions = step_through(tab)
+  captions = captions_of_later_snaps(tab)
   expect captions.map(stitch_in) == [5, 7, 8, 4, 3, 9, 2, 1, 10, 11, 12]
   expect captions[0] == "Snap 2 of 12: Seat, stitch 5, 706 g against a limit of 561 g"
   expect captions[10] == "Snap 12 of 12: Seat, stitch 12, 828 g against a limit of 604 g"
@@ -82,7 +82,7 @@ test "later sewing makes no difference to a replay, and the replay none to the s
   tab.click("Resew seat")
   tab.click(replay_button(tab, "Back"))
   expect seam_reports(tab)[0] == "12 of 12 holding, tight" and tab.is_disabled("Nothing to mend")
-  captions = step_through(tab)
+  captions = captions_of_later_snaps(tab)
   expect captions.map(stitch_in) == [7, 6, 5, 4, 8, 9, 10, 3, 2, 11, 12, 1]
   expect captions[0] == "Snap 1 of 12: Back, stitch 7, 1848 g against a limit of 1672 g"
   expect captions[1] == "Snap 2 of 12: Back, stitch 6, 2559 g against a limit of 1865 g"

@@ -1,5 +1,5 @@
 import test_tabs { BrowserTab, wait }
-import ./helpers { color_at, open_show, stitch, strike }
+import ./helpers { color_at, open_show, stitch, strike, tear_to_rags }
 import ./rules/pattern { Place }
 import ./rules/pose { Pose }
 import ./shape/figure { Figure }
@@ -42,8 +42,7 @@ test "a rip in the seat shows polka dots, and they still show when he stands up"
 test "with every seam gone, there's only stuffing, shirt and shorts to be seen" {
   set_time_limit(2m)
   tab = open_show()
-  strike(tab, Pose { bow: 1.0, squat: 1.0, reach: 1.0 }, 4s)
-  strike(tab, Pose { bow: -1.0, reach: 1.0 }, 3s)
+  tear_to_rags(tab)
   for pose in [Pose {}, Pose { bow: 1.0, reach: 1.0 }, Pose { bow: -1.0, squat: 1.0 }] {
     strike(tab, pose, 2s)
     for place in Place.all {

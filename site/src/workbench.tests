@@ -1,7 +1,7 @@
 import test_tabs { BrowserTab, becomes_true, css, wait }
 import ./helpers {
   as_delivered, begin_stroke, canvas, click_all, color_at, gauge_bar, open_show, point_at,
-  seam_reports, sliders, stitch, strike,
+  seam_reports, sliders, stitch, strike, tear_to_rags,
 }
 import ./rules/pose { Pose }
 import ./shape/vector { xy }
@@ -140,8 +140,7 @@ test "at ease, one stroke mends any seam of a suit in rags, in any thread" {
   set_time_limit(3m)
   thread = each(Thread.loose, Thread.tight, Thread.elastic)
   tab = open_show()
-  strike(tab, Pose { bow: 1.0, squat: 1.0, reach: 1.0 }, 4s)
-  strike(tab, Pose { bow: -1.0, reach: 1.0 }, 3s)
+  tear_to_rags(tab)
   strike(tab, Pose {}, 2s)
   expect tab.is_visible("Mend 49 with elastic")
   tab.click(thread.label)

@@ -2,7 +2,7 @@
 import test_tabs { BrowserTab, TestColor, css, wait }
 import ../helpers { canvas, open_show, point_at, replay_button, strike }
 import ../rules/pattern { Spot, all_spots }
-import ../rules/pose { Pose }
+import ../rules/pose { Pose, back_and_reaching, utmost }
 import ../shape/vector { Vector, heading, xy }
 import ../show/needle { spots_along }
 import ../show/show { Show }
@@ -131,8 +131,8 @@ test "a seat that's partly ripped and then partly mended shows only shorts" {
 test "nothing more shows as he's flung about, with every seam ripping, gaping and being mended" {
   set_time_limit(3m)
   var watch = Watch()
-  watch.strike(Pose { bow: 1.0, squat: 1.0, reach: 1.0 }, 16)
-  watch.strike(Pose { bow: -1.0, reach: 1.0 }, 10)
+  watch.strike(utmost, 16)
+  watch.strike(back_and_reaching, 10)
   expect watch.twin.man.suit.broken_count() == all_spots().size
 
   // He has no time to settle in any of these.
@@ -146,7 +146,7 @@ test "nothing more shows as he's flung about, with every seam ripping, gaping an
   for spot in all_spots().filter(spot => spot.at % 4 == 2) { watch.sew(spot) }
   watch.strike(Pose { bow: 0.3 }, 2)
   expect 0 < watch.twin.man.suit.broken_count() < all_spots().size
-  watch.strike(Pose { bow: 1.0, squat: 1.0, reach: 1.0 }, 4)
+  watch.strike(utmost, 4)
 
   // The gaps take a moment to close.
   watch.tab.click("Resew seat")
@@ -159,7 +159,7 @@ test "a replay shows each snap as it was, and nothing more than shorts, though h
   set_time_limit(3m)
   var watch = Watch()
   var moments = List<Show>()
-  pose = Pose { bow: 1.0, squat: 1.0, reach: 1.0 }
+  pose = utmost
   strike(watch.tab, pose, 4s)
   watch.twin.hold(pose)
   for _ in 0..480 {

@@ -1,4 +1,5 @@
 import ./pattern { all_spots }
+import ./pose { AnyPose }
 import ./thread { Thread }
 
 data Snap { spot: Spot, seconds: F64 }
@@ -82,18 +83,15 @@ test "a stitch that's barely past its limit lasts most of a second, and easing o
   expect 80 <= (ticks else 100) < 96
 }
 
-type Tenths = Int where 0 <= it <= 10
-
 test "in any series of poses, a tick breaks the worst one or nothing, and heals nothing" (
   thread: Thread,
-  aims: [(Tenths, Tenths, Tenths); 2],
+  aims: [AnyPose; 2],
 ) {
   var man = sewn_all_over(thread)
-  for (bow, squat, reach) in aims {
-    aim = Pose { bow: F64(bow - 5) / 5.0, squat: F64(squat) / 10.0, reach: F64(reach) / 10.0 }
+  for aim in aims {
     for _ in 0..60 {
       var before = copy man.suit
-      snapped = man.tick(aim)?.spot
+      snapped = man.tick(aim.pose())?.spot
       cloth.pull(edit before, man.pose)
       expect man.suit.broken_count()
         == before.broken_count() + (if snapped is none { 0 } else { 1 })

@@ -1,5 +1,5 @@
 import ../rules/pattern { Spot }
-import ../rules/pose { Pose }
+import ../rules/pose { Pose, back_and_reaching, utmost }
 import ../rules/sewing { Sewing }
 import ../rules/thread { Thread }
 import ./routine { Routine }
@@ -80,7 +80,7 @@ test "leaning back rings the gong, and two hard poses leave him in rags" {
   var show = Show()
   show.hold(Pose { bow: -1.0 })
   expect met_within(edit show, 3.0) == [:gong]
-  show.hold(Pose { bow: 1.0, squat: 1.0, reach: 1.0 })
+  show.hold(utmost)
   expect met_within(edit show, 4.0).has(:rags)
 }
 
@@ -215,7 +215,7 @@ test "trousers that tear partway through an attempt spoil it, though they're men
 
 test "a torn sleeve, lost buttons and a partly mended back don't spoil an attempt" {
   var show = sewn_with([:loose, :tight, :tight, :elastic, :tight])
-  show.hold(Pose { bow: -1.0, reach: 1.0 })
+  show.hold(back_and_reaching)
   _ = met_within(edit show, 3.0)
   expect broken_in(show, :sleeve) == 10 and broken_in(show, :waistcoat) == 5
   rip_back_to(edit show, 8)
@@ -249,7 +249,7 @@ fn has_ripped_over_whole_trousers(history: [Tears]) -> Bool {
 table Strain | pose: Pose {
   bow        | Pose { bow: 1.0 }
   squat      | Pose { squat: 1.0 }
-  stretch    | Pose { bow: -1.0, reach: 1.0 }
+  stretch    | back_and_reaching
 }
 
 type UpToTwelve = Int where 1 <= it <= 12

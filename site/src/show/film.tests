@@ -1,42 +1,28 @@
 import ../rules/pattern { Place }
-import ../rules/pose { Pose }
+import ../rules/pose { AnyPose, Pose }
 import ../rules/thread { Thread }
-
-// A show with its film, and a plain record of every tick to compare that with.
-type Studio { show: Show, film: Film, history: List<Scene> = [] }
-
-fn Studio.new() -> Studio { Studio { show: Show(), film: Film() } }
-
-fn Studio.hold(edit self, pose: Pose, ticks: Int) {
-  @show.hold(pose)
-  for _ in 0..ticks {
-    @show.tick()
-    @film.shoot(@show)
-    @history.push(@show.scene())
-  }
-}
+import ./studio { Studio }
 
 // Whether each run in the book has the thirty ticks before its first snap, the thirty after its
 // last and all between, so far as those have happened.
 fn Studio.has_every_run(self) -> Bool {
   every run in @show.incidents.runs {
-    first = @history.find_where(scene => scene.snap?.run.id == run.id) else panic("it snapped")
-    last = @history.find_last_where(scene => scene.snap?.run.id == run.id) else panic("it snapped")
+    first = @every_scene.find_where(scene => scene.snap?.run.id == run.id) else panic("it snapped")
+    last =
+      @every_scene.find_last_where(scene => scene.snap?.run.id == run.id) else panic("it snapped")
     @film.scenes_of(run).map(scene => scene.value)
-      == @history[max(first - 30, 0)..min(last + 31, @history.size)]
+      == @every_scene[max(first - 30, 0)..min(last + 31, @every_scene.size)]
   }
 }
 
-type Tenths = Int where 0 <= it <= 10
 type Ticks = Int where 0 <= it <= 150
 
-data Turn { bow: Tenths, squat: Tenths, reach: Tenths, ticks: Ticks, resewn: (Place, Thread)? }
+data Turn { aim: AnyPose, ticks: Ticks, resewn: (Place, Thread)? }
 
 test "in any play, the film has just what happened round each run" (turns: [Turn; 4]) {
   var studio = Studio()
-  for Turn { bow, squat, reach, ticks, resewn } in turns {
-    pose = Pose { bow: F64(5 - bow) / 5.0, squat: F64(squat) / 10.0, reach: F64(reach) / 10.0 }
-    studio.hold(pose, ticks)
+  for Turn { aim, ticks, resewn } in turns {
+    studio.hold(aim.pose(), ticks)
     if resewn is some((place, thread)) { studio.show.sew(place.spots(), thread) }
     expect studio.has_every_run()
   }

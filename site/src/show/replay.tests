@@ -1,35 +1,17 @@
 import ../rules/pattern { Place }
-import ./routine { Routine }
-import ./show { Show }
-
-type Studio { show: Show, film: Film }
-
-fn Studio.performing(routine: Routine, seconds: F64) -> Studio {
-  var studio = Studio { show: Show(), film: Film() }
-  studio.show.perform(routine)
-  studio.wait(seconds)
-  studio
-}
-
-fn Studio.wait(edit self, seconds: F64) {
-  end = @show.seconds + seconds
-  while @show.seconds < end {
-    @show.tick()
-    @film.shoot(@show)
-  }
-}
+import ./studio { Studio }
 
 fn Studio.replay(self, place: Place) -> Replay {
   run = @show.incidents.runs.first_where(run => run.place == place) else panic("no such run")
   Replay.of(@film, run) else panic("it wasn't filmed")
 }
 
-fn holding(replay: Replay, place: Place) -> Int {
-  place.count - replay.scene().suit.seam(place).broken_count()
+fn Replay.holding_in(self, place: Place) -> Int {
+  place.count - @scene().suit.seam(place).broken_count()
 }
 
 // Steps through every later snap, and lists their numbers in the seam.
-fn step_through(edit replay: Replay) -> List<Int> {
+fn numbers_of_later_snaps(edit replay: Replay) -> List<Int> {
   var numbers = List<Int>()
   while replay.step(:later) is not none {
     numbers.push((replay.marked() else panic("it's just after a snap")).broke.spot.at + 1)
@@ -47,9 +29,10 @@ test "a run that raced plays at an eighth of real speed, and any other at half" 
 
 test "it waits at its end, where Play starts it over, and stands still while it's paused" {
   var replay = Studio.performing(:duchess, 9.0).replay(:back)
-  expect (holding(replay, :back), holding(replay, :seat)) == (12, 1) and replay.caption() is none
+  expect (replay.holding_in(:back), replay.holding_in(:seat)) == (12, 1)
+    and replay.caption() is none
   _ = replay.advance(60.0)
-  expect (holding(replay, :back), holding(replay, :seat)) == (0, 0) and not replay.is_playing
+  expect (replay.holding_in(:back), replay.holding_in(:seat)) == (0, 0) and not replay.is_playing
   expect replay.caption() == "Snap 12 of 12: Back, stitch 1, 9292 g against a limit of 1830 g"
 
   replay.play_or_pause()
@@ -72,10 +55,10 @@ test "stepping goes by the run's own snaps, and stops at the first and the last"
   expect replay.step(:earlier) is none and replay.is_playing
   expect replay.step(:later) == Cue.snap(:loose, 1) and not replay.is_playing
   expect replay.caption() == "Snap 1 of 12: Seat, stitch 6, 573 g against a limit of 502 g"
-  expect holding(replay, :seat) == 11 and replay.nearest_snap(:earlier) is none
-  expect step_through(edit replay) == [5, 7, 8, 4, 3, 9, 2, 1, 10, 11, 12]
+  expect replay.holding_in(:seat) == 11 and replay.nearest_snap(:earlier) is none
+  expect numbers_of_later_snaps(edit replay) == [5, 7, 8, 4, 3, 9, 2, 1, 10, 11, 12]
   expect replay.caption() == "Snap 12 of 12: Seat, stitch 12, 828 g against a limit of 604 g"
-  expect replay.step(:earlier) is none and holding(replay, :seat) == 1
+  expect replay.step(:earlier) is none and replay.holding_in(:seat) == 1
 }
 
 test "from between two snaps, the earlier is the one that's marked" {
@@ -90,7 +73,7 @@ test "from between two snaps, the earlier is the one that's marked" {
 test "a run that's still going on is replayed as far as it has got" {
   studio = Studio.performing(:duchess, 3.7)
   var replay = studio.replay(:seat)
-  expect step_through(edit replay) == [6, 5, 7, 8]
+  expect numbers_of_later_snaps(edit replay) == [6, 5, 7, 8]
   expect (replay.caption() else "").starts_with("Snap 4 of 4: ")
   replay.play_or_pause()
   _ = replay.advance(60.0)
@@ -106,10 +89,11 @@ test "sewing that was done then shows, and the next run in that seam is neither 
   studio.wait(2.0)
 
   var replay = Replay.of(studio.film, first) else panic("it was filmed")
-  expect step_through(edit replay) == [2, 3]
+  expect numbers_of_later_snaps(edit replay) == [2, 3]
   expect replay.scene().suit.seam(:sleeve).only_thread() == :tight
   replay.play_or_pause()
   _ = replay.advance(60.0)
-  expect replay.scene().suit.seam(:sleeve).only_thread() == :loose and holding(replay, :sleeve) < 10
+  expect replay.scene().suit.seam(:sleeve).only_thread() == :loose
+    and replay.holding_in(:sleeve) < 10
   expect (replay.caption() else "").starts_with("Snap 2 of 2: Sleeve, stitch 3, ")
 }

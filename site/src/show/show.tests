@@ -1,3 +1,5 @@
+import ../rules/pose { back_and_reaching }
+
 fn Show.wait(edit self, seconds: F64) {
   end = @seconds + seconds
   while @seconds < end { @tick() }
@@ -94,7 +96,7 @@ test "an alteration rethreads one, broken or not, and mends the rest in their ow
   show.sew(Place.waistcoat.spots()[..1], :loose)
   show.hold(Pose { bow: 1.0 })
   show.wait(3.0)
-  show.hold(Pose { bow: -1.0, reach: 1.0 })
+  show.hold(back_and_reaching)
   show.wait(3.0)
   was = copy show.man.suit
   expect Place.all.map(place => was.seam(place).broken_count()) == [12, 0, 5, 12, 0]
@@ -128,7 +130,7 @@ test "undoing gives each its own thread and limit back" {
 test "buttons that popped since a sewing get their thread back, and stay on the floor" {
   var show = Show()
   sewing = show.sewing_of(Place.waistcoat.spots(), :loose)
-  show.hold(Pose { bow: -1.0, reach: 1.0 })
+  show.hold(back_and_reaching)
   show.wait(4.0)
   show.undo(sewing)
   buttons = show.man.suit.seam(:waistcoat)

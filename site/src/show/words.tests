@@ -1,4 +1,4 @@
-import ../rules/pose { Pose }
+import ../rules/pose { AnyPose, Pose }
 import ./routine { Routine }
 import ./show { Show }
 
@@ -30,12 +30,10 @@ test "in every routine, the words keep off his face and off each other" {
   expect watch(edit show, 1100).has("RRRRIP!")
 }
 
-type Tenths = Int where 0 <= it <= 10
-
-test "they do so however he's flung about" (aims: [(Tenths, Tenths, Tenths); 4]) {
+test "they do so however he's flung about" (aims: [AnyPose; 4]) {
   var show = Show()
-  for (bow, squat, reach) in aims {
-    show.hold(Pose { bow: F64(5 - bow) / 5.0, squat: F64(squat) / 10.0, reach: F64(reach) / 10.0 })
+  for aim in aims {
+    show.hold(aim.pose())
     _ = watch(edit show, 80)
   }
 }
