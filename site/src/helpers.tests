@@ -89,9 +89,17 @@ pub fn play_routine(tab: BrowserTab, routine: Str) {
   wait(9s)
 }
 
+pub fn is_playing(tab: BrowserTab, routine: Str) -> Bool {
+  tab.attribute(routine, "aria-pressed") == "true"
+}
+
 // What the Bow, Squat and Stretch sliders say.
 pub fn sliders(tab: BrowserTab) -> List<Text> {
   ["Bow", "Squat", "Stretch"].map(label => tab.value(label))
+}
+
+pub fn bow_of(tab: BrowserTab) -> Int {
+  tab.value("Bow").to_int() else panic("a slider has a number")
 }
 
 // What the workbench says of each seam, such as "12 of 12 holding, tight".

@@ -1,5 +1,8 @@
 import test_tabs { BrowserTab, wait }
-import ./helpers { color_at, open_show, stitch, strike, tear_to_rags }
+import ./helpers {
+  bars_colored, canvas, color_at, elastic_green, open_show, pixel_of, point_at, stitch, strike,
+  tear_to_rags,
+}
 import ./rules/pattern { Place }
 import ./rules/pose { Pose }
 import ./shape/figure { Figure }
@@ -85,3 +88,33 @@ test "popped buttons leave the waistcoat and lie on the floor, until they're sew
 
 // The shirt is, and a brass button isn't.
 fn is_bluish(color: Str) -> Bool { color[5..7] > color[1..3] }
+
+test "a call for a menu ends a mouse's pull or stroke, and never a finger's, whichever came first" {
+  set_time_limit(2m)
+  (is_sewing, is_finger_first) = (each(false, true), each(false, true))
+  (from, to) = (xy(0.0, -200.0), xy(0.0, -120.0))
+  tab = open_show()
+  tab.click(if is_sewing { "Sew" } else { "Pull" })
+  for is_finger in [is_finger_first, not is_finger_first] {
+    tab.click("New suit")
+    (start, end) = (pixel_of(tab, from), pixel_of(tab, to))
+    if is_finger {
+      tab.finger_down(canvas, start.x, start.y)
+    } else {
+      point_at(tab, from)
+      tab.pointer_down()
+    }
+
+    tab.fire_event(canvas, "contextmenu")
+    if is_finger { tab.finger_move(canvas, end.x, end.y) } else { point_at(tab, to) }
+    has_gone_on = if is_sewing {
+      // The sixth stitch is halfway down his leg.
+      bars_colored(tab, :leg, elastic_green).has(6)
+    } else {
+      tab.value("Squat") != "0"
+    }
+
+    expect has_gone_on == is_finger
+    if is_finger { tab.finger_up() } else { tab.pointer_up() }
+  }
+}

@@ -1,3 +1,4 @@
+// The Undo button, and what counts as one sewing.
 import random
 import test_tabs { wait }
 import ./helpers {
@@ -5,6 +6,9 @@ import ./helpers {
   elastic_green, face, is_replaying, low_in_front, open_on_touch_screen, open_show, pixel_of,
   play_routine, point_at, replay_button, replay_caption, seam_reports, sliders, stitch, strike,
 }
+import ./rules/pattern { Place }
+import ./rules/pose { Pose }
+import ./rules/thread { Thread }
 
 with test_tabs
 
