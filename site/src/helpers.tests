@@ -59,6 +59,12 @@ pub fn stitch(place: Place, number: Int) -> Vector {
   Figure(Pose {}).position_of(Spot { place, at: number - 1 })
 }
 
+pub fn click_needle(tab: BrowserTab, point: Vector) {
+  point_at(tab, point)
+  tab.pointer_down()
+  tab.pointer_up()
+}
+
 // Presses the needle at the top of a seam, draws it down over so many stitches with a pause at
 // each, and keeps it there.
 pub fn begin_stroke(tab: BrowserTab, place: Place, count: Int, pause: Duration = 0s) {

@@ -1,8 +1,8 @@
 // Sewing with the needle on the stage. What Undo makes of a stroke is in undo.tests.
 import test_tabs { wait }
 import ./helpers {
-  as_delivered, begin_stroke, canvas, color_at, open_show, point_at, seam_reports, sliders, stitch,
-  strike, tear_to_rags,
+  as_delivered, begin_stroke, canvas, click_needle, color_at, open_show, point_at, seam_reports,
+  sliders, stitch, strike, tear_to_rags,
 }
 import ./rules/pattern { Place }
 import ./rules/pose { Pose }
@@ -92,9 +92,7 @@ test "the needle sews at a click, but not at a right click" {
   point_at(tab, stitch(:leg, 5))
   tab.right_click(canvas)
   expect seam_reports(tab) == as_delivered
-  point_at(tab, stitch(:leg, 5))
-  tab.pointer_down()
-  tab.pointer_up()
+  click_needle(tab, stitch(:leg, 5))
   expect seam_reports(tab)[4] == "10 of 10 holding, mixed"
 }
 

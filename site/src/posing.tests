@@ -1,6 +1,7 @@
 import test_tabs { wait }
 import ./helpers {
-  color_at, face, hat_black, hat_when_standing, is_playing, open_show, point_at, sliders,
+  book, color_at, dares_won, face, hat_black, hat_when_standing, is_playing, open_show,
+  play_routine, point_at, sliders,
 }
 
 with test_tabs
@@ -44,4 +45,21 @@ test "a routine stops when it's asked for again, replaced, or interrupted by a s
 
   wait(1500ms)
   expect not is_playing(tab, "Hail a cab") and tab.value("Stretch") == "0"
+}
+
+test "picking up a sixpence splits the seat, and then the trouser leg" {
+  set_time_limit(2m)
+  tab = open_show()
+  play_routine(tab, "Pick up a sixpence")
+  expect book(tab)
+    == ["Trouser leg 10 stitches raced in 0.3 s", "Seat 9 stitches ticked along in 1.1 s"]
+  expect tab.is_visible("Mend 19 with elastic")
+}
+
+test "the morning exercises split the seat and then the back, and win only A Glimpse" {
+  set_time_limit(2m)
+  tab = open_show()
+  play_routine(tab, "Morning exercises")
+  expect book(tab) == ["Back 12 stitches raced in 0.4 s", "Seat 12 stitches ticked along in 1.3 s"]
+  expect dares_won(tab) == ["A Glimpse"]
 }

@@ -1,8 +1,8 @@
 // Pulling him about on the stage.
 import test_tabs { BrowserTab, wait }
 import ./helpers {
-  as_delivered, bow_of, canvas, color_at, face, hat_black, hat_when_standing, low_in_front,
-  open_show, pixel_of, point_at, seam_reports, sliders,
+  as_delivered, book, bow_of, canvas, color_at, face, hat_black, hat_when_standing, low_in_front,
+  open_show, pixel_of, point_at, seam_reports, sliders, strike,
 }
 import ./rules/pose { Pose }
 import ./shape/figure { Figure }
@@ -64,6 +64,20 @@ test "pulling his hat left leans him right back, and pulling it right and down b
   tab.pointer_up()
   tab.click("New suit")
   expect bow_when_pulled_to(tab, take_his_hat(tab) + xy(350.0, 300.0)) == 100
+}
+
+test "lifting his head takes out the bow that he had, until it's let go" {
+  tab = open_show()
+  strike(tab, Pose { bow: 0.4 }, 2s)
+  head = pixel_of(tab, Figure(Pose { bow: 0.4 }).head())
+  tab.point_at(canvas, head.x, head.y)
+  tab.pointer_down()
+  expect bow_when_pulled_to(tab, head + xy(0.0, -200.0)) == 0
+  wait(1s)
+  tab.pointer_up()
+  expect bow_of(tab) == 40
+  wait(2s)
+  expect book(tab) == []
 }
 
 test "a pull goes on from where it was when the window changes size, as when a phone is turned" {

@@ -56,6 +56,21 @@ test "a swipe up from the Bow slider only scrolls, though a tap or a sideways dr
   expect sliders(tab) == ["-100", "0", "0"]
 }
 
+test "a swipe with nowhere to scroll sets nothing, and a resting finger sets nothing until it lifts" {
+  set_time_limit(2m)
+  tab = open_on_touch_screen(390, 844)
+  before = scroll_of(tab)
+  touch(tab, slider("Bow"), 0.9, [xy(0.0, 120.0)])
+  expect scroll_of(tab) == before and sliders(tab) == ["0", "0", "0"]
+
+  box = tab.bounding_box(slider("Bow"))
+  tab.finger_down(slider("Bow"), box.width * 0.9, box.height / 2.0)
+  wait(2s)
+  expect bow_of(tab) == 0
+  tab.finger_up()
+  expect bow_of(tab) > 70
+}
+
 test "a swipe up from a slider neither stops a routine nor closes a replay" {
   set_time_limit(2m)
   tab = open_on_touch_screen(390, 844)

@@ -1,16 +1,28 @@
 // The Undo button, and what counts as one sewing.
 import random
-import test_tabs { wait }
+import test_tabs { BrowserTab, css, wait }
 import ./helpers {
-  as_delivered, bars_colored, begin_stroke, book, canvas, click_all, dares_won, duchess_book,
-  elastic_green, face, is_replaying, low_in_front, open_on_touch_screen, open_show, pixel_of,
-  play_routine, point_at, replay_button, replay_caption, seam_reports, sliders, stitch, strike,
+  as_delivered, bars_colored, begin_stroke, book, cab_book, canvas, click_all, click_needle,
+  dares_won, duchess_book, elastic_green, face, is_replaying, low_in_front, open_on_touch_screen,
+  open_show, pixel_of, play_routine, point_at, replay_button, replay_caption, seam_reports, sliders,
+  stitch, strike,
 }
 import ./rules/pattern { Place }
 import ./rules/pose { Pose }
 import ./rules/thread { Thread }
 
 with test_tabs
+
+// Presses Undo until it's disabled, and returns how many presses that took.
+fn undo_everything(tab: BrowserTab) -> Int {
+  var presses = 0
+  while tab.is_enabled("Undo") {
+    tab.press_in("Undo", "enter")
+    presses += 1
+  }
+
+  presses
+}
 
 test "Undo gives back the thread that was there, whichever is chosen now" {
   tab = open_show()
@@ -30,6 +42,16 @@ test "Undo goes back past a routine, and past a sewing that changed no thread" {
   expect seam_reports(tab)[1..3] == ["10 of 10 holding, elastic", "5 of 5 holding, tight"]
   tab.click("Undo")
   expect seam_reports(tab) == as_delivered and tab.is_disabled("Undo")
+}
+
+test "Savile Row stays won once the four sewings that won it are undone" {
+  set_time_limit(2m)
+  tab = open_show()
+  click_all(tab, ["Resew back", "Resew seat", "Loose", "Resew sleeve", "Resew trouser leg"])
+  play_routine(tab, "Morning exercises")
+  expect book(tab) == [] and dares_won(tab) == ["Savile Row"]
+  expect undo_everything(tab) == 4
+  expect seam_reports(tab) == as_delivered and dares_won(tab) == ["Savile Row"]
 }
 
 test "a routine carries on through Undo, and goes as it would in a new suit" {
@@ -125,6 +147,22 @@ test "a stroke of the needle is one sewing, from press to lift" {
   expect seam_reports(tab) == as_delivered and tab.is_disabled("Undo")
 }
 
+test "each click of the needle is a sewing, and twenty of them can all be undone" {
+  set_time_limit(2m)
+  tab = open_show()
+  tab.click("Sew")
+  for spool in ["Elastic", "Loose"] {
+    tab.click(spool)
+    for number in 1..=10 { click_needle(tab, stitch(:leg, number)) }
+  }
+
+  instruction = "Drag along a seam to sew it with loose thread."
+  expect tab.is_visible(instruction) and seam_reports(tab)[4] == "10 of 10 holding, loose"
+  expect undo_everything(tab) == 20 and seam_reports(tab)[4] == "10 of 10 holding, tight"
+  tab.click("Pull")
+  expect not tab.has_text(css(".stage"), instruction)
+}
+
 test "undoing a resewn sleeve keeps the four alterations that win A Stitch in Time" {
   set_time_limit(2m)
   tab = open_show()
@@ -132,9 +170,7 @@ test "undoing a resewn sleeve keeps the four alterations that win A Stitch in Ti
   for point in [
     stitch(:sleeve, 2), stitch(:sleeve, 4), stitch(:waistcoat, 3), stitch(:waistcoat, 4),
   ] {
-    point_at(tab, point)
-    tab.pointer_down()
-    tab.pointer_up()
+    click_needle(tab, point)
   }
 
   tab.click("Resew sleeve")
@@ -230,6 +266,24 @@ test "a Resew over a stroke that's under way is undone first, and then the strok
   expect seam_reports(tab) == as_delivered and tab.is_disabled("Undo")
 }
 
+test "a Resew that ends a stroke lets a routine go on, and the two are undone separately" {
+  set_time_limit(2m)
+  tab = open_show()
+  click_all(tab, ["Incident book", "Sew", "Hail a cab"])
+  begin_stroke(tab, :leg, 5)
+  wait(8s)
+
+  // The book was opened beforehand, since a click would lift the needle.
+  lines = css(".incidents p")
+  expect tab.texts(lines) == []
+  for control in ["Tight", "Resew trouser leg"] { tab.press_in(control, "space") }
+  wait(7s)
+  expect tab.texts(lines) == cab_book
+  expect undo_everything(tab) == 2
+  expect seam_reports(tab)[4] == "10 of 10 holding, tight"
+  expect seam_reports(tab)[1] == "0 of 10 holding, tight"
+}
+
 test "two fingers that sew one stitch in different threads are both undone, whichever lifts first" {
   first_lifted = each(1, 2)
   tab = open_on_touch_screen(1280, 800)
@@ -272,7 +326,7 @@ test "however sewings overlap, undoing them all gives back the suit that was del
       }
     }
 
-    while tab.is_enabled("Undo") { tab.press_in("Undo", "enter") }
+    _ = undo_everything(tab)
     expect seam_reports(tab) == as_delivered
     for finger in fingers { tab.finger_up(finger: finger) }
   }

@@ -1,6 +1,6 @@
 // These look into every gap in every frame, for anything more than stuffing, shirt and shorts.
 import test_tabs { BrowserTab, TestColor, css, wait }
-import ../helpers { canvas, open_show, point_at, replay_button, strike }
+import ../helpers { canvas, click_needle, open_show, replay_button, strike }
 import ../rules/pattern { Spot, all_spots }
 import ../rules/pose { Pose, back_and_reaching, utmost }
 import ../shape/vector { Vector, heading, xy }
@@ -42,9 +42,7 @@ fn Watch.sew(edit self, spot: Spot) {
   figure = @twin.figure()
   point = figure.position_of(spot)
   @tab.click("Sew")
-  point_at(@tab, point)
-  @tab.pointer_down()
-  @tab.pointer_up()
+  click_needle(@tab, point)
   @tab.click("Pull")
   @twin.sew(spots_along(figure, point, point), :elastic)
 }
