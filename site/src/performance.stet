@@ -4,7 +4,7 @@ import ./rules/pattern { Place }
 import ./rules/pose { Pose, at_ease }
 import ./rules/sewing { Sewing }
 import ./rules/suit {
-  Suit, altered_and_mended, mended_with, nothing_healed, same_sewing, sewn_just_at,
+  Suit, altered_and_mended, mended_with, nothing_healed, same_threads_and_limits, sewn_just_at,
 }
 import ./rules/thread { Thread }
 import ./shape/vector { Vector }
@@ -366,7 +366,7 @@ pub fn step(direction: Direction) -> Cue? {
 // Lets time pass, and returns the sounds that are due.
 pub fn advance(seconds: F64) -> List<Cue> {
   claim nothing_healed(old @now.man.suit, @now.man.suit)
-  claim same_sewing(old @now.man.suit, @now.man.suit)
+  claim same_threads_and_limits(old @now.man.suit, @now.man.suit)
 
   // Time stands still during a stroke of the needle. Otherwise its first stitch would take the pull
   // of the whole rip, and snap before the next was sewn.
@@ -390,7 +390,7 @@ pub fn advance(seconds: F64) -> List<Cue> {
 // Runs as many ticks as there's time for, and leaves the rest of the time for the next frame.
 fn catch_up(edit show: Show, edit film: Film, edit seconds: F64, pulled: Pose?) {
   claim nothing_healed(old show.man.suit, show.man.suit)
-  claim same_sewing(old show.man.suit, show.man.suit)
+  claim same_threads_and_limits(old show.man.suit, show.man.suit)
 
   while seconds >= tick_seconds {
     seconds -= tick_seconds

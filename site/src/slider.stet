@@ -18,10 +18,10 @@ pub view Slider(label: Str, amount: F64, least: Int = 0, on.slide: F64) {
   var finger: Finger? = none
 
   // A finger that's scrolling isn't a pointer, but the browser may still set the slider for it.
-  var is_touched = false
+  var is_under_a_finger = false
 
   fn note_touches(handle: EventHandle) {
-    @is_touched =
+    @is_under_a_finger =
       browser.event_of(handle)?.as<TouchEvent>() is some(it) and not it.target_touches.is_empty()
   }
 
@@ -55,7 +55,7 @@ pub view Slider(label: Str, amount: F64, least: Int = 0, on.slide: F64) {
   fn ask_for(wanted: F64) {
     if edit @finger is some(it) {
       if it.is_sliding { on.slide(wanted) } else { it.held_back = wanted }
-    } else if not @is_touched {
+    } else if not @is_under_a_finger {
       on.slide(wanted)
     }
   }

@@ -21,7 +21,7 @@ var pointer: Vector? = none
 var is_over_him = false
 
 // Whether the latest press was a finger's or a pen's.
-var is_touched = false
+var was_pressed_by_touch = false
 
 fn keep_scenery_painted(canvas: HTMLCanvasElement) {
   ResizeObserver(_ => {
@@ -69,14 +69,14 @@ fn point_of(event: PointerEvent) -> Vector { @camera.to_stage(xy(event.x, event.
 
 fn press(event: PointerEvent) {
   @pointer = point_of(event)
-  @is_touched = event.touch or event.pen
+  @was_pressed_by_touch = event.touch or event.pen
   if event.button == 0 { performance.press(event.id, point_of(event)) }
 }
 
 // A mouse's menu swallows the release of its button. A long press calls for a menu too, but that's
 // only a player who hasn't moved yet.
 fn answer_call_for_menu(event: PointerEvent) {
-  if @is_touched { event.prevent_default() } else { performance.let_go_of_everything() }
+  if @was_pressed_by_touch { event.prevent_default() } else { performance.let_go_of_everything() }
 }
 
 fn move(event: PointerEvent) {

@@ -12,12 +12,12 @@ const trouser_gray = "#6c6a7c"
 const far_trouser_gray = "#535163"
 const waistcoat_plum = "#8e2f4f"
 
-pub const seat_piece = through([
+const seat_piece = through([
   (-96.0, 110.0), (-116.0, 66.0), (-124.0, 16.0), (-106.0, -36.0), (-54.0, -68.0), (14.0, -66.0),
   (78.0, -40.0), (116.0, 8.0), (126.0, 70.0),
 ])
 
-pub const jacket_piece = through([
+const jacket_piece = through([
   (-22.0, 258.0), (-64.0, 238.0), (-96.0, 190.0), (-111.0, 136.0), (-116.0, 88.0),
 ])
   + through([
@@ -25,7 +25,7 @@ pub const jacket_piece = through([
     (26.0, 250.0),
   ])
 
-pub const waistcoat_piece = through([(20.0, 240.0), (52.0, 214.0), (74.0, 200.0), (86.0, 222.0)])
+const waistcoat_piece = through([(20.0, 240.0), (52.0, 214.0), (74.0, 200.0), (86.0, 222.0)])
   + through([(86.0, 222.0), (118.0, 176.0), (137.0, 120.0), (138.0, 72.0), (127.0, 36.0)])
   + through([(127.0, 36.0), (114.0, 34.0), (101.0, 38.0)])
   + through([(101.0, 38.0), (84.0, 22.0), (44.0, 44.0), (-10.0, 62.0), (-10.0, 150.0)])
@@ -41,11 +41,11 @@ const lapel_piece = through([(-20.0, 258.0), (4.0, 232.0), (26.0, 214.0)])
 const leg_back = through([(-23.0, 34.0), (-33.0, 80.0), (-45.0, 140.0), (-47.0, 190.0)])
 const leg_front = through([(47.0, 190.0), (44.0, 140.0), (33.0, 80.0), (23.0, 34.0)])
 
-pub const leg_piece = leg_back
+const leg_piece = leg_back
   + through([(-47.0, 190.0), (-32.0, 226.0), (0.0, 236.0), (32.0, 226.0), (47.0, 190.0)])
   + leg_front
 
-pub const sleeve_piece = through([
+const sleeve_piece = through([
   (-19.0, 128.0), (-26.0, 84.0), (-32.0, 34.0), (-28.0, -8.0), (0.0, -28.0), (28.0, -8.0),
   (32.0, 34.0), (26.0, 84.0), (19.0, 128.0),
 ])

@@ -2,7 +2,7 @@
 import ./pattern { Place }
 import ./pose { Pose }
 import ./seam { Fastening }
-import ./suit { Suit, same_sewing, same_states }
+import ./suit { Suit, same_states, same_threads_and_limits }
 
 // A stretch that's strongest at `center`, which goes from 0 at the seam's top to 1 at its bottom.
 data Strain { amount: F64, center: F64 }
@@ -72,7 +72,7 @@ pub fn pulls_on(suit: Suit, place: Place, pose: Pose) -> List<Size> {
 
 // Gives every stitch and button the load that this pose puts on it.
 pub fn pull(edit suit: Suit, pose: Pose) {
-  claim same_states(old suit, suit, none) and same_sewing(old suit, suit)
+  claim same_states(old suit, suit, none) and same_threads_and_limits(old suit, suit)
   claim suit.broken_count() == old suit.broken_count()
   claim every place: Place { suit.seam(place).carries(pulls_on(old suit, place, pose)) }
 

@@ -5,7 +5,8 @@ import ./pose { Pose }
 import ./seam { Fastening }
 import ./sewing { Sewing }
 import ./suit {
-  Suit, is_none_past, is_real, nothing_healed, only_the_worst_broke, same_sewing, same_states,
+  Suit, is_none_past, is_real, nothing_healed, only_the_worst_broke, same_states,
+  same_threads_and_limits,
 }
 import ./thread { Thread }
 
@@ -47,7 +48,7 @@ pub fn Gentleman.undo(edit self, sewing: Sewing) { @suit.undo(sewing) }
 // Moves him one tick toward `aim`, and returns what snapped, if anything did.
 pub fn Gentleman.tick(edit self, aim: Pose) -> Breakage? {
   claim gives_only_at_the_worst(old self, self)
-  claim nothing_healed(old @suit, @suit) and same_sewing(old @suit, @suit)
+  claim nothing_healed(old @suit, @suit) and same_threads_and_limits(old @suit, @suit)
   claim wears_on(old self, self)
   claim same_states(old @suit, @suit, result?.spot)
   claim if result is some(Breakage { spot, thread, load, limit }) {

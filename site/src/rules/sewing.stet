@@ -1,6 +1,6 @@
 // What one sewing did to the threads, which is all that it takes to undo it.
 import ./pattern { Spot, all_spots }
-import ./suit { Suit, is_real, same_sewing, same_states }
+import ./suit { Suit, is_real, same_states, same_threads_and_limits }
 import ./thread { Thread }
 
 // For each stitch or button that it put in another thread, the thread that was there just before.
@@ -8,7 +8,7 @@ pub data Sewing { replaced: Map<Spot, Thread> = Map() }
 
 pub fn Sewing.between(was: Suit, now: Suit) -> Sewing {
   claim result.is_between(was, now)
-  claim result.counts() == not same_sewing(was, now)
+  claim result.counts() == not same_threads_and_limits(was, now)
 
   var sewing = Sewing {}
   sewing.extend(was, now)
@@ -73,6 +73,8 @@ pub spec fn Sewing.is_taken_back(self, was: Suit, now: Suit) -> Bool {
 // However he's been pulled about since, taking a sewing back leaves every thread and limit as it
 // was just before. So the sewing before that can be taken back in the same way.
 pub proof fn undoing_restores(sewing: Sewing, was: Suit, sewn: Suit, worn: Suit, undone: Suit) {
-  require sewing.is_between(was, sewn), same_sewing(sewn, worn), sewing.is_taken_back(worn, undone)
-  claim same_sewing(was, undone)
+  require sewing.is_between(was, sewn),
+    same_threads_and_limits(sewn, worn),
+    sewing.is_taken_back(worn, undone)
+  claim same_threads_and_limits(was, undone)
 }

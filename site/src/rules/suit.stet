@@ -23,7 +23,7 @@ pub type Suit { pub readonly seams: List<Seam> }
   claim every method except [sew] { nothing_healed(old self, self) }
 
   // Only the player decides what anything is sewn with, and so what its limit is.
-  claim every method except [sew, undo] { same_sewing(old self, self) }
+  claim every method except [sew, undo] { same_threads_and_limits(old self, self) }
 
 // The suit as the tailor delivered it.
 pub fn Suit.new() -> Suit {
@@ -241,7 +241,7 @@ pub spec fn nothing_healed(was: Suit, now: Suit) -> Bool {
   }
 }
 
-pub spec fn same_sewing(was: Suit, now: Suit) -> Bool {
+pub spec fn same_threads_and_limits(was: Suit, now: Suit) -> Bool {
   every spot: Spot {
     if is_real(spot) {
       now.at(spot).thread == was.at(spot).thread and now.at(spot).limit == was.at(spot).limit

@@ -77,7 +77,7 @@ pub fn Figure.face(self) -> Bounds { Bounds { center: @head(), reach: xy(84.0, 8
 
 pub fn Figure.hand(self) -> Vector { @arm.at(xy(0.0, arm_length + 22.0)) }
 
-pub fn Figure.limb_of(self, place: Place) -> read Limb {
+fn Figure.limb_of(self, place: Place) -> read Limb {
   match place {
     :back | :waistcoat | :seat => @trunk
     :sleeve => @arm
@@ -97,7 +97,7 @@ fn course(place: Place) -> [Vector; 4] {
 }
 
 // A point in the limb's flat layout, `along` a seam from 0 to 1, and `aside` from it.
-pub fn chalk_mark(place: Place, along: F64, aside: F64 = 0.0) -> Vector {
+fn chalk_mark(place: Place, along: F64, aside: F64 = 0.0) -> Vector {
   points = course(place)
   run = curve.point_on(points, along + 0.01) - curve.point_on(points, along - 0.01)
   curve.point_on(points, along) + xy(-run.y, run.x) * (aside / run.length())

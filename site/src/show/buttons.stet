@@ -11,7 +11,8 @@ const button_radius = 9.0
 const launch_speed = 980.0
 const gravity = 1500.0
 
-// They bounce off the wings, so that none is lost from view or ends up under a control.
+// They bounce off the wings, so that none is lost from view. On a phone, one may still come to rest
+// partly under a control.
 const left_wing = -150.0
 const right_wing = 375.0
 

@@ -4,7 +4,7 @@ import ../rules/pattern { Place, Spot, all_spots }
 import ../rules/pose { Pose, at_ease }
 import ../rules/sewing { Sewing }
 import ../rules/suit {
-  Suit, altered_and_mended, mended_with, nothing_healed, same_sewing, sewn_just_at,
+  Suit, altered_and_mended, mended_with, nothing_healed, same_threads_and_limits, sewn_just_at,
 }
 import ../rules/thread { Thread }
 import ../shape/figure { Figure }
@@ -63,7 +63,7 @@ pub type Show {
   // The sounds that are waiting to be played.
   pub readonly cues: List<Cue> = [],
 }
-  // Only time, the needle and Undo touch the man or his suit, and those methods say how.
+  // Only time, sewing of any kind and Undo touch the man or his suit, and those methods say how.
   claim every pub method except [tick, sew, mend, alter_and_mend, undo] {
     identical(@man, old @man)
   }
@@ -186,7 +186,8 @@ pub fn Show.aim(self, grips: [Grip]) -> Pose {
 // Moves everything on by one tick. `pulled` is where he's being pulled to, if he is.
 pub fn Show.tick(edit self, pulled: Pose? = none) {
   claim gives_only_at_the_worst(old @man, @man)
-  claim nothing_healed(old @man.suit, @man.suit) and same_sewing(old @man.suit, @man.suit)
+  claim nothing_healed(old @man.suit, @man.suit)
+    and same_threads_and_limits(old @man.suit, @man.suit)
   claim wears_on(old @man, @man)
 
   // An attempt begins at the first snap in a whole back, and any tear in the trousers spoils it.
