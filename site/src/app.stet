@@ -5,6 +5,7 @@ import ./performance
 import ./posing { Posing }
 import ./replaying { ReplayControls }
 import ./show/film { Film }
+import ./show/fitting { Fitting }
 import ./show/history { History }
 import ./show/replay { Replay }
 import ./show/show { Show }
@@ -27,14 +28,14 @@ claim never uses speaker.outlet_of except [speaker.synthesize]
 claim never uses Show.tick except [performance.catch_up]
 
 claim never uses Show.sew except [
-  performance.sew_to,
+  Fitting.sew_to,
   performance.resew,
   performance.mend,
   performance.alter_and_mend,
 ]
 
 claim never uses Show.undo except [performance.undo]
-claim never uses Show.new except [performance.opening_show, performance.start_over]
+claim never uses Show.new except [performance.first_fitting, performance.start_over]
 
 // No sewing is taken from the history without being undone.
 claim never uses History.take_latest except [performance.undo]
@@ -44,7 +45,7 @@ claim never uses Film.shoot except [performance.catch_up]
 claim never uses Replay.of except [performance.open_replay]
 
 // Nothing is mended but by the needle on the stage, at the workbench, or by Alter and mend.
-claim never uses performance.sew_to except [performance.press, performance.drag]
+claim never uses Fitting.sew_to except [performance.press, performance.drag]
 claim never uses performance.press except [Stage]
 claim never uses performance.drag except [Stage]
 claim never uses performance.resew except [Workbench]

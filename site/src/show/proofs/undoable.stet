@@ -1,5 +1,5 @@
 // The steps by which ending or extending a stroke keeps the way back to the delivered suit.
-part of strokes
+part of undoable
 
 // This is History.leads_back_past for the strokes, told by their ids.
 spec fn leads_back_by_id(history: History, strokes: Strokes, spot: Spot, thread: Thread) -> Bool {
@@ -15,17 +15,15 @@ proof fn by_id(history: History, strokes: Strokes, spot: Spot, thread: Thread) {
     == leads_back_by_id(history, strokes, spot, thread)
 }
 
-proof fn ended_are_those_under(strokes: Strokes, later: Sewing, but_for: Int?, spot: Spot) {
-  spec ended = sewn_over(strokes, later, but_for)
-  claim every sewing in ended {
-    any _, stroke in strokes {
-      stroke.sewing.replaced.get(spot) == sewing.replaced.get(spot)
-    }
+proof fn ended_are_those_sewn_over(strokes: Strokes, sewing: Sewing, but_for: Int?, spot: Spot) {
+  spec ended = sewn_over(strokes, sewing, but_for)
+  claim every it in ended {
+    any _, stroke in strokes { stroke.sewing.replaced.get(spot) == it.replaced.get(spot) }
   }
 
   claim every id, stroke in strokes {
-    if is_under(id, stroke, later, but_for) and stroke.sewing.replaced.has(spot) {
-      ended.any(sewing => sewing.replaced.has(spot))
+    if is_sewn_over(id, stroke, sewing, but_for) and stroke.sewing.replaced.has(spot) {
+      ended.any(it => it.replaced.has(spot))
     }
   }
 }
@@ -33,44 +31,47 @@ proof fn ended_are_those_under(strokes: Strokes, later: Sewing, but_for: Int?, s
 proof fn ending_leads_back(
   before: History,
   after: History,
-  held: Strokes,
+  all: Strokes,
   kept: Strokes,
-  later: Sewing,
+  sewing: Sewing,
   but_for: Int?,
   spot: Spot,
   thread: Thread,
 ) {
   require every it: Thread {
-    if before.leads_back_past(sewn_over(held, later, but_for), spot, it) {
+    if before.leads_back_past(sewn_over(all, sewing, but_for), spot, it) {
       after.leads_back(spot, it)
     }
   }
 
-  require are_those_not_under(held, kept, later, but_for)
-  require before.leads_back_past(sewings_of(held), spot, thread)
+  require are_those_not_sewn_over(all, kept, sewing, but_for)
+  require before.leads_back_past(sewings_of(all), spot, thread)
   claim after.leads_back_past(sewings_of(kept), spot, thread)
 
-  by_id(before, held, spot, thread)
-  ended_are_those_under(held, later, but_for, spot)
+  by_id(before, all, spot, thread)
+  ended_are_those_sewn_over(all, sewing, but_for, spot)
 
   prove leads_back_by_id(after, kept, spot, thread)
 }
 
 proof fn extending_leads_back(
   history: History,
-  held: Strokes,
+  unextended: Strokes,
   extended: Strokes,
   pointer: Int,
   spot: Spot,
   was: Thread,
   now: Thread,
 ) {
-  require history.leads_back_past(sewings_of(held), spot, was), extended.has(pointer)
-  require every id: Int { id == pointer or identical(extended.get(id), held.get(id)) }
-  require was == now
-    or every id, stroke in held { id == pointer or not stroke.sewing.replaced.has(spot) }
+  require history.leads_back_past(sewings_of(unextended), spot, was), extended.has(pointer)
+  require every id: Int {
+    id == pointer or identical(extended.get(id), unextended.get(id))
+  }
 
-  spec so_far = held.get(pointer)?.sewing.replaced.get(spot)
+  require was == now
+    or every id, stroke in unextended { id == pointer or not stroke.sewing.replaced.has(spot) }
+
+  spec so_far = unextended.get(pointer)?.sewing.replaced.get(spot)
 
   require extended[pointer].sewing.replaced.get(spot)
     == (if was == now {
