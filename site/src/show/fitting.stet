@@ -6,6 +6,7 @@ import ../rules/suit { Suit, sewn_just_at }
 import ../rules/thread { Thread }
 import ../shape/vector { Vector }
 import ./cue { Cue }
+import ./history { History }
 import ./needle { spots_along }
 import ./routine { Routine }
 import ./show { Show }
@@ -18,6 +19,7 @@ pub type Fitting { pub readonly show: Show, pub readonly undoable: Undoable }
 pub fn Fitting.new() -> Fitting { Fitting { show: Show(), undoable: Undoable() } }
 
 pub fn Fitting.suit(self) -> read Suit { @show.man.suit }
+pub fn Fitting.history(self) -> read History { @undoable.history }
 pub fn Fitting.strokes(self) -> read Strokes { @undoable.strokes }
 
 pub fn Fitting.hold(edit self, pose: Pose) { @show.hold(pose) }
@@ -78,7 +80,7 @@ pub spec fn Fitting.has_undone_latest_of(self, before: Fitting) -> Bool {
   @strokes().is_empty()
     and if sewings.last() is some(latest) {
       latest.is_taken_back(before.suit(), @suit())
-        and identical(@undoable.history.sewings, sewings[..sewings.size - 1])
+        and identical(@history().sewings, sewings[..sewings.size - 1])
     } else {
       identical(@show, before.show)
     }
