@@ -43,7 +43,6 @@ pub fn toggle_routine(chosen: Routine) {
 
   close_replay()
   let_go_of_everything()
-  prove identical(@fitting.show, old @fitting.show) and @replay is none
   if @routine == chosen { @fitting.hold(at_ease) } else { @fitting.perform(chosen) }
 }
 

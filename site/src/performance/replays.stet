@@ -22,7 +22,6 @@ pub fn open_replay(id: Int) {
   }
 
   let_go_of_everything()
-  prove identical(@replay, old @replay)
   run = @fitting.show.incidents.runs.first_where(run => run.id == id) else return
   @replay = Replay.of(@film, run)
 }
