@@ -14,7 +14,7 @@
   padding: 7px 4px;
   border: 1px solid var(--rule);
   border-radius: var(--radius);
-  background: #fffaf0;
+  background: var(--cream);
   cursor: pointer;
 }
 
