@@ -307,6 +307,3 @@ spec fn torn_in_back(suit: Suit) -> Int { suit.seam(:back).broken_count() }
 spec fn are_trousers_whole(suit: Suit) -> Bool {
   suit.seam(:seat).broken_count() == 0 and suit.seam(:leg).broken_count() == 0
 }
-
-// A claim about the page's var needs an example, to show that a Show can exist.
-pub spec fn example() -> Show { Show() }
