@@ -83,6 +83,22 @@ test "a stitch that's barely past its limit lasts most of a second, and easing o
   expect 80 <= (ticks else 100) < 96
 }
 
+fn ticks_until_a_snap(take man: Gentleman, pose: Pose) -> Int {
+  man.pose = pose
+  var ticks = 1
+  while man.tick(pose) is none { ticks += 1 }
+  ticks
+}
+
+test "the whole suit shares that moment, so one that overtakes the worst or is newly sewn goes sooner" {
+  (barely, stretch) = (Pose { bow: 0.62 }, Pose { reach: 1.0 })
+  var man = Gentleman { pose: barely }
+  for _ in 0..80 { expect man.tick(barely) is none }
+  expect ticks_until_a_snap(man, stretch) < ticks_until_a_snap(Gentleman {}, stretch)
+  man.sew(man.suit.worst() else panic("one is past its limit"), :loose)
+  expect ticks_until_a_snap(man, barely) <= 16
+}
+
 test "in any series of poses, a tick breaks the worst one or nothing, and heals nothing" (
   thread: Thread,
   aims: [AnyPose; 2],

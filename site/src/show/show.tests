@@ -138,6 +138,14 @@ test "buttons that popped since a sewing get their thread back, and stay on the 
   expect show.lost_buttons.map(button => button.thread) == List.filled(5, Thread.tight)
 }
 
+test "undoing makes the needle's sound" {
+  var show = Show()
+  sewing = show.sewing_of(Place.leg.spots(), :elastic)
+  _ = show.take_cues()
+  show.undo(sewing)
+  expect show.cues == [Cue.stitch]
+}
+
 test "undoing a mend doesn't rip it again" {
   var show = Show()
   show.hold(Pose { reach: 1.0 })

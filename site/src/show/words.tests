@@ -38,6 +38,16 @@ test "they do so however he's flung about" (aims: [AnyPose; 4]) {
   }
 }
 
+test "a word that's made on top of a seam moves off it" {
+  (figure, place) = (Figure(Pose {}), Place.all[each(0..5)])
+  word = Word { text: "tik", position: figure.on_seam(place, 0.5), size: 24.0, tilt: 0.0 }
+  [moved] = spread_out([word], figure) else panic("there's room for it")
+  for spot in place.spots() {
+    expect not moved.bounds()
+      .contains(Bounds { center: figure.position_of(spot), reach: Vector {} })
+  }
+}
+
 test "a word that's in nobody's way stays put, and the newest give way in a crowd" {
   word = Word { text: "RRRRIP!", position: xy(230.0, -100.0), size: 54.0, tilt: 0.0 }
   crowd = spread_out(List.filled(40, word), Figure(Pose {}))
